@@ -1,0 +1,36 @@
+// What the farm records: each job's runs, night by night.
+import ./nights { Night }
+
+// A position in the order of stages, where the first is 0.
+pub type Stage = Size
+
+pub type Outcome = passed | failed(stage: Stage, message: Text) | skipped | blocked
+pub data Run { night: Night, outcome: Outcome }
+
+pub type Job { pub readonly name: Text, pub readonly runs: List<Run> }
+  // The runs are in order, and no night has two.
+  claim every i in 0..@runs.size {
+    every j in 0..i { @runs[j].night < @runs[i].night }
+  }
+
+pub fn Job.new(name: Str) -> Job { Job { name, runs: [] } }
+
+// Returns false if the job already has a run on that night.
+pub fn Job.add(edit self, take run: Run) -> Bool {
+  claim result == not (old @runs).any(other => other.night == (old run).night)
+  claim if result { is_permutation(@runs, old @runs + [old run]) } else { @runs == old @runs }
+
+  at = @runs.partition_point(other => other.night < run.night)
+  if at < @runs.size and @runs[at].night == run.night { return false }
+  @runs.insert(at, run)
+  true
+}
+
+// Whether the run shows that the stage was working, for that job on that night.
+pub fn Run.gets_past(self, stage: Stage) -> Bool {
+  match @outcome {
+    :passed => true
+    :failed(stopped_at, _) => stopped_at > stage
+    :skipped | :blocked => false
+  }
+}
