@@ -1,0 +1,34 @@
+// The order of the stages. A job may leave some out, but runs the rest in this order.
+import ./jobs { Stage }
+
+pub type Stages { names: List<Text> }
+
+pub table InvalidStages | message: LogLine {
+  blank                 | "--stages has a blank name"
+  repeated              | "--stages names a stage twice"
+}
+
+// Reads a list such as "fetch,build,test".
+pub fn Stages.parse(list: Str) -> Stages {
+  var names = List<Text>()
+  for name in list.split(',') {
+    if name.is_blank() { fail InvalidStages.blank }
+    if names.has(name.trim()) { fail InvalidStages.repeated }
+    names.push(name.trim())
+  }
+
+  Stages { names }
+}
+
+pub fn Stages.find(self, name: Str) -> Stage? { @names.find_where(known => known == name) }
+
+pub fn Stages.name(self, stage: Stage) -> Str { @names[stage] }
+
+test "stages are numbered in the order that they're listed" {
+  stages = Stages.parse("fetch, build ,unit tests")
+  expect stages.find("build") == 1 and stages.name(2) == "unit tests"
+  expect stages.find("Build") is none
+}
+
+expect Stages.parse(each("", "a,", "a, ,b")) fails :blank
+expect Stages.parse("a,b, a") fails :repeated
