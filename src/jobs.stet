@@ -34,3 +34,13 @@ pub fn Run.gets_past(self, stage: Stage) -> Bool {
     :skipped | :blocked => false
   }
 }
+
+// The nights on which the job got past the stage, in order.
+pub fn Job.clear_nights(self, stage: Stage) -> List<Night> {
+  var clear = List<Night>()
+  for run in @runs {
+    if run.gets_past(stage) { clear.push(run.night) }
+  }
+
+  clear
+}

@@ -1,0 +1,43 @@
+// Lets a test draw a farm's results, with a line for each job and a character for each night.
+// The first night is 0. A dot is a pass, - a skipped run and ! a blocked one. The letters a, b and
+// c are an error in the first, second or third stage, and a capital is another error in that stage.
+import ./jobs { Job, Outcome, Run }
+
+pub table Mark | symbol: u8 {
+  passed       | '.'
+  skipped      | '-'
+  blocked      | '!'
+  first        | 'a'
+  second       | 'b'
+  other_second | 'B'
+  third        | 'c'
+}
+
+fn outcome(symbol: u8) -> Outcome {
+  match symbol {
+    '.' => :passed
+    '-' => :skipped
+    '!' => :blocked
+    'a'..='c' => :failed(symbol - 'a', "crashed")
+    'A'..='C' => :failed(symbol - 'A', "timed out")
+    else => panic("a sketch has an unknown character")
+  }
+}
+
+pub fn farm(lines: [Text]) -> List<Job> {
+  var drawn = List<Job>()
+  for position, line in lines {
+    var job = Job("job{position}")
+    for night, symbol in line.bytes { _ = job.add(Run { night, outcome: outcome(symbol) }) }
+    drawn.push(job)
+  }
+
+  drawn
+}
+
+// A generated farm. Each item is one night's results for three jobs.
+pub data Sketch { nights: List<[Mark; 3]> }
+
+pub fn Sketch.lines(self) -> List<Text> {
+  List.filled_by(3, job => @nights.map(marks => "{Char(marks[job].symbol)}").join(""))
+}
