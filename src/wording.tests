@@ -1,0 +1,41 @@
+fn words(message: Str) -> Text { Wording.of(message, "api-arm").words.join(" ") }
+
+test "case, order, punctuation and repeats are forgotten" {
+  expect words("No space: NO  space left!") == "left no space"
+  expect words("‘Größe’ fehlt") == "fehlt größe"
+}
+
+test "numbers, addresses, hashes and dates are dropped" {
+  noise = each(
+    "30",
+    "1.5s",
+    "0x7ffe12ab",
+    "10.0.3.17:5432",
+    "c0ffee1",
+    "f47ac10b-abcd-4372-a567-0e02b2c3d479",
+    "2027-03-01T02:14:09Z",
+    "Mon Mar 1 02:14:09 2027",
+  )
+
+  expect words("lost {noise} at {noise}") == "at lost"
+}
+
+test "a name keeps its letters" {
+  expect words("worker17 failed test_sha256_pad") == "failed test_sha_pad worker"
+}
+
+test "a temporary name is dropped, and what's inside it is kept" {
+  expect words("no /tmp/tmp.XkQz_p/out or /var/tmp/qwz: gone") == "gone no or out var"
+}
+
+test "the job's own name is dropped, unless it's part of a word" {
+  expect words("api-arm: /work/api-arm/out is full") == "full is out work"
+  expect words("api-armor xapi-arm") == "api arm armor xapi"
+}
+
+expect words("\u{1b}[1;31m\u{1b}[Kerror\u{1b}[0m: oops\u{1b}[") == "error oops"
+expect words(each("", "137", " ... ")) == ""
+
+test "any message has a wording" (message: Text, job_name: Text) {
+  expect Wording.of(message, job_name).words.all(word => not word.is_empty())
+}
