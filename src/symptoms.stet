@@ -1,0 +1,64 @@
+// Groups failed runs by symptom: the same stage, and a similar message.
+import ./jobs { Job, Stage }
+import ./sightings { Sighting }
+import ./wording { Wording }
+
+// How many of all the words in two messages have to be in both, as a percentage.
+pub type Similarity = Int where 1 <= it <= 100
+
+// Returns the sightings of each symptom, in the order that they were given.
+pub fn group(sightings: [Sighting], jobs: [Job], similarity: Similarity) -> List<List<Sighting>> {
+  var catalog = Catalog { similarity }, groups = List<List<Sighting>>()
+  for sighting in sightings {
+    wording = Wording.of(sighting.message, jobs[sighting.job].name)
+    symptom = catalog.classify(sighting.stage, wording)
+    if symptom == groups.size { groups.push([]) }
+    groups[symptom].push(sighting)
+  }
+
+  groups
+}
+
+// The symptoms so far, numbered from 0. A message is compared only with each one's first message,
+// so a chain of small differences can't join unrelated errors.
+type Catalog {
+  similarity: Similarity,
+  first_wordings: List<Wording> = [],
+  by_word: Map<(Stage, Text), List<Size>> = Map(),  // the symptoms whose first message has the word
+  classified: Map<(Stage, List<Text>), Size> = Map(),
+}
+
+fn Catalog.classify(edit self, stage: Stage, wording: Wording) -> Size {
+  if @classified.get((stage, wording.words)) is some(known) { return known }
+  symptom = @earliest_similar(stage, wording) else @add(stage, wording)
+  @classified[(stage, wording.words)] = symptom
+  symptom
+}
+
+fn Catalog.add(edit self, stage: Stage, wording: Wording) -> Size {
+  symptom = @first_wordings.size
+  @first_wordings.push(wording)
+  for word in wording.words { @by_word.get_or_insert((stage, word), []).push(symptom) }
+  symptom
+}
+
+fn Catalog.earliest_similar(self, stage: Stage, wording: Wording) -> Size? {
+  // A similar message lacks at most `may_lack` of these words. So it has one of any `may_lack + 1`
+  // of them, and looking up the rarest is enough.
+  may_lack = wording.words.size * (100 - @similarity) / 100
+  by_rarity = wording.words.sorted_by(word => @symptoms_with(stage, word).size)
+  by_rarity.first_items(may_lack + 1)
+    .filter_map(word => @symptoms_with(stage, word)
+      .first_where(symptom => { are_similar(@first_wordings[symptom], wording, @similarity) }))
+    .min()
+}
+
+fn Catalog.symptoms_with(self, stage: Stage, word: Text) -> [Size] {
+  if @by_word.get((stage, word)) is some(symptoms) { symptoms } else { [] }
+}
+
+fn are_similar(a: Wording, b: Wording, similarity: Similarity) -> Bool {
+  in_both = a.words.count(word => b.has(word))
+  in_either = a.words.size + b.words.size - in_both
+  in_both * 100 >= in_either * similarity
+}

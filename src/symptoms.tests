@@ -1,0 +1,59 @@
+// Groups errors that one job gave on successive nights, and returns each group's nights.
+fn grouped(errors: [(Stage, Text)], similarity: Similarity = 80) -> List<List<Int>> {
+  sightings = List.filled_by(errors.size, night => {
+    (stage, message) = errors[night]
+    Sighting { job: 0, night, stage, message, clear_before: none, clear_after: none }
+  })
+
+  group(sightings, [Job("api")], similarity).map(each => each.map(sighting => Int(sighting.night)))
+}
+
+test "messages that differ only in noise are one symptom, within a stage" {
+  expect grouped([
+    (0, "timed out after 30s"),
+    (1, "timed out after 30s"),
+    (0, "Timed out after 9s"),
+  ]) == [[0, 2], [1]]
+}
+
+test "one word matters in a short message, and not in a long one" {
+  expect grouped([(0, "undefined symbol foo"), (0, "undefined symbol bar")]) == [[0], [1]]
+  long = "could not download the package index from mirror"
+  expect grouped([(0, "{long} oslo"), (0, "{long} lima")]) == [[0, 1]]
+  expect grouped([(0, "{long} oslo"), (0, "{long} lima")], similarity: 81) == [[0], [1]]
+}
+
+test "a chain of similar messages doesn't join its two ends" {
+  expect grouped([(0, "p q r"), (0, "q r s"), (0, "r s t")], similarity: 50) == [[0, 1], [2]]
+}
+
+test "messages with no words are alike, and unlike any other" {
+  expect grouped([(0, ""), (0, "oops"), (0, "137")], similarity: 1) == [[0, 2], [1]]
+}
+
+type Word = disk | full | link | lost | slow | stuck
+data Sample { is_late: Bool, words: List<Word> }
+
+fn look_alike(a: Sample, b: Sample, percent: Int) -> Bool {
+  in_both = Word.all.count(word => a.words.has(word) and b.words.has(word))
+  in_either = Word.all.count(word => a.words.has(word) or b.words.has(word))
+  a.is_late == b.is_late and in_both * 100 >= in_either * percent
+}
+
+test "the index agrees with trying every symptom" (samples: List<Sample>, similarity: Similarity) {
+  var expected = List<List<Int>>()
+  for night, sample in samples {
+    if expected.find_where(nights => look_alike(samples[nights[0]], sample, similarity))
+        is some(at) {
+      expected[at].push(night)
+    } else {
+      expected.push([night])
+    }
+  }
+
+  errors: List<(Stage, Text)> = samples.map(sample => {
+    (if sample.is_late { 1 } else { 0 }, sample.words.map(word => word.name).join(" "))
+  })
+
+  expect grouped(errors, similarity) == expected
+}
