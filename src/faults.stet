@@ -1,0 +1,70 @@
+// Divides each symptom's failed runs into faults, since an error that's cured and comes back is a
+// new fault.
+import ./jobs { Job, Stage }
+import ./nights { Night }
+import ./sightings { Sighting, Spell }
+import ./symptoms { Similarity }
+
+// The history is in order of night and then of job.
+pub data Fault { symptom: Size, history: List<Sighting> } where not history.is_empty()
+
+pub fn Fault.stage(self) -> Stage { @history[0].stage }
+
+pub fn Fault.first_seen(self) -> Night { @history[0].night }
+
+pub fn Fault.last_seen(self) -> Night { @history[@history.size - 1].night }
+
+// Returns the faults in the order that they were first seen.
+pub fn find_all(jobs: [Job], similarity: Similarity) -> List<Fault> {
+  var found = List<Fault>()
+  for symptom, group in symptoms.group(sightings.find_all(jobs), jobs, similarity) {
+    found.append(split_at_cures(symptom, group))
+  }
+
+  found.sort_by(fault => (fault.first_seen(), fault.stage()))
+  found
+}
+
+fn split_at_cures(symptom: Size, group: [Sighting]) -> List<Fault> {
+  returns = nights_of_return(group)
+  var found = List<Fault>(), start = 0
+  for end in 1..=group.size {
+    is_last = end == group.size
+      or (group[end].night != group[end - 1].night and returns.has(group[end].night))
+    if is_last {
+      found.push(Fault { symptom, history: group[start..end] })
+      start = end
+    }
+  }
+
+  found
+}
+
+// The nights on which a symptom came back after a cure.
+fn nights_of_return(group: [Sighting]) -> Set<Night> {
+  var last_in_spell = Map<Spell, Night>()
+  for sighting in group { last_in_spell[sighting.spell()] = sighting.night }
+
+  by_night = group.chunks_by(sighting => sighting.night)
+  var returns = Set<Night>(), uncured_until = Int.min_value()
+  for next in 1..by_night.size {
+    (earlier, later) = (by_night[next - 1], by_night[next])
+
+    // A job that fails the same way again, without getting past the stage, was never cured.
+    for sighting in earlier {
+      uncured_until = max(uncured_until, last_in_spell[sighting.spell()])
+    }
+
+    if uncured_until < later[0].night and is_clear_between(earlier, later) {
+      returns.add(later[0].night)
+    }
+  }
+
+  returns
+}
+
+// Given the sightings on two nights, says whether one of those jobs got past the stage in between.
+fn is_clear_between(earlier: [Sighting], later: [Sighting]) -> Bool {
+  earlier.any(sighting => sighting.clear_after is some(clear) and clear < later[0].night)
+    or later.any(sighting => sighting.clear_before is some(clear) and clear > earlier[0].night)
+}
