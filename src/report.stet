@@ -1,0 +1,121 @@
+// Gathers what's known of each fault, with names and dates in place of positions and day numbers.
+import json { Json }
+import time { Date }
+import ./faults { Fault }
+import ./hiding { Cover }
+import ./jobs { Job }
+import ./lifetimes { Bounds, Status }
+import ./nights { date }
+import ./stages { Stages }
+import ./symptoms { Similarity }
+
+pub data Report { jobs: Int, runs: Int, faults: List<Entry> }
+pub Report is Json
+
+pub data Entry {
+  id: Text,
+  status: Status,
+  stage: Text,
+  recurrence_of: Text?,  // the previous fault with the same symptom
+  possible: Lifetime,
+  likely: Lifetime,
+  jobs: List<Text>,
+  awaiting: List<Text>,  // the jobs that haven't got past the stage since
+  hidden_behind: List<Hiding>,
+  hides: List<Text>,
+  history: List<FailedRun>,
+}
+
+pub Entry is Json { writes_null = true }
+
+// The first and the last night on which a fault was there.
+pub data Lifetime { first_night: Window, last_night: Window }
+
+// Both ends are included. One that's none isn't known.
+pub data Window { earliest: Date?, latest: Date? }
+pub Window is Json { writes_null = true }
+
+pub data Hiding {
+  fault: Text,
+  is_certain: Bool,
+  is_same_stage: Bool,
+  nights: List<Date>,
+  jobs: List<Text>,
+}
+
+pub data FailedRun { night: Date, job: Text, message: Text }
+
+pub fn Report.of(jobs: [Job], stages: Stages, similarity: Similarity) -> Report {
+  found = faults.find_all(jobs, similarity)
+  covers = hiding.find_all(found)
+  var entries = List.filled_by(found.size, at => describe(at, found[at], covers[at], jobs, stages))
+
+  var latest_by_symptom = Map<Size, Size>()
+  for at, fault in found {
+    entries[at].recurrence_of = latest_by_symptom.get(fault.symptom).map(fault_id)
+    latest_by_symptom[fault.symptom] = at
+    for hider in sorted_unique(covers[at].map(cover => cover.stop.fault)) {
+      entries[hider].hides.push(fault_id(at))
+    }
+  }
+
+  Report { jobs: jobs.size, runs: jobs.sum(job => job.runs.size), faults: entries }
+}
+
+fn fault_id(position: Int) -> Text { "F{position + 1}" }
+
+fn describe(position: Int, fault: Fault, covers: [Cover], jobs: [Job], stages: Stages) -> Entry {
+  uncleared = fault.history.filter(sighting => sighting.clear_after is none)
+  Entry {
+    id: fault_id(position),
+    status: lifetimes.status(fault, covers.any(cover => cover.stop.night > fault.last_seen())),
+    stage: stages.name(fault.stage()),
+    recurrence_of: none,
+    possible: lifetime(fault, lifetimes.possible(fault)),
+    likely: lifetime(fault, lifetimes.likely(fault)),
+    jobs: job_names(fault.history.map(sighting => sighting.job), jobs),
+    awaiting: job_names(uncleared.map(sighting => sighting.job), jobs),
+    hidden_behind: hidings(fault, covers, jobs),
+    hides: [],
+    history: fault.history.map(sighting => FailedRun {
+      night: date(sighting.night),
+      job: jobs[sighting.job].name,
+      message: sighting.message,
+    }),
+  }
+}
+
+fn lifetime(fault: Fault, bounds: Bounds) -> Lifetime {
+  Lifetime {
+    first_night: Window {
+      earliest: bounds.clear_before.map(night => date(night + 1)),
+      latest: date(fault.first_seen()),
+    },
+    last_night: Window {
+      earliest: date(fault.last_seen()),
+      latest: bounds.clear_after.map(night => date(night - 1)),
+    },
+  }
+}
+
+fn hidings(fault: Fault, covers: [Cover], jobs: [Job]) -> List<Hiding> {
+  in_order = covers.sorted_by(cover => (cover.stop.night, cover.stop.fault, not cover.is_certain))
+  groups = in_order.group_by(cover => (cover.stop.fault, cover.is_certain))
+  groups.map(((hider, is_certain), group) => Hiding {
+    fault: fault_id(hider),
+    is_certain,
+    is_same_stage: group[0].stop.stage == fault.stage(),
+    nights: sorted_unique(group.map(cover => cover.stop.night)).map(date),
+    jobs: job_names(group.map(cover => cover.stop.job), jobs),
+  })
+}
+
+fn job_names(positions: [Size], jobs: [Job]) -> List<Text> {
+  sorted_unique(positions).map(position => jobs[position].name)
+}
+
+fn sorted_unique<T: Ordered + Equal + Copy>(items: [T]) -> List<T> {
+  var sorted = items.sorted()
+  sorted.dedup()
+  sorted
+}
