@@ -7,6 +7,7 @@ import ./report { Report }
 import ./results { Results }
 import ./stages { Stages }
 import ./symptoms { Similarity }
+import ./text_report
 
 // Turns nightly test results into the lifetimes of separate faults. The results are CSV, with the
 // columns night, job, status (passed, failed, skipped or blocked), stage and message.
@@ -14,6 +15,7 @@ data Options {
   files: List<cli.File>,        // the results, or standard input if there are none
   stages: Text,                 // the stages in order, as in fetch,build,test
   similarity: Similarity = 80,  // the share of their words that similar messages have in common
+  json: Bool,                   // print JSON, which lists every failed run
 }
 
 Options is cli.Cli {
@@ -51,7 +53,8 @@ fn main() -> u8 {
   }
 
   findings = Report.of(results.into_jobs(), stages, options.similarity)
-  io.with_stdout(print => print("{json.encode(findings)}\n")) catch e {
+  output = if options.json { "{json.encode(findings)}\n" } else { text_report.render(findings) }
+  io.with_stdout(print => print(output)) catch e {
     return io.report(exit_output_lost, "faults: the output is incomplete: {e}")
   }
 

@@ -9,6 +9,16 @@ fn with_tool(scene: fn()) {
   scenarios.run(main, autostart: false, files: [("early", early), ("late", late)], scene)
 }
 
+const example_results: Str = embed "../example/results.csv"
+const example_report: Str = embed "../example/report.txt"
+
+test "the example gives its report" with scenarios {
+  with_tool(() => {
+    expect run_command("--stages fetch,build,boot,test", input: example_results)
+      == CommandResult { stdout: example_report }
+  })
+}
+
 test "the JSON report has each fault's lifetime, covers and history" with scenarios {
   expected = [
     `{"jobs":1,"runs":3,"faults":[`,
@@ -31,7 +41,7 @@ test "the JSON report has each fault's lifetime, covers and history" with scenar
 
   files = each("early late", "late early")
   with_tool(() => {
-    expect run_command("-s build,test {files}") == CommandResult { stdout: "{expected}\n" }
+    expect run_command("--json -s build,test {files}") == CommandResult { stdout: "{expected}\n" }
   })
 }
 

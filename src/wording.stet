@@ -37,7 +37,7 @@ fn lasting_part(word: Str) -> Text? {
 const color_settings = ascii_set("0123456789;")
 
 // Removes terminal codes such as ESC[1;31m, which would otherwise run into the next word.
-fn without_colors(message: Str) -> Text {
+pub fn without_colors(message: Str) -> Text {
   without_marked(message, "\u{1b}[", rest => {
     end = rest.skip(0, color_settings)
     if rest.get(end) is some(byte) and byte.is_letter() { end + 1 } else { end }

@@ -1,0 +1,121 @@
+// Lays out a report for a person to read. Long messages and lists of jobs are cut short.
+import printf
+import time { Date }
+import ./lifetimes { Status }
+import ./report { Entry, FailedRun, Hiding, Report, Window }
+import ./wording { Wording }
+
+const max_listed = 3
+const max_message_bytes = 200
+
+pub fn render(findings: Report) -> Text {
+  var text = "{summary(findings)}\n"
+  for entry in findings.faults {
+    text.add("\n")
+    for line in entry_lines(entry) { text.add("{printf.replace_control_chars(line)}\n") }
+  }
+
+  text
+}
+
+fn summary(findings: Report) -> Text {
+  scope = "{findings.runs.with_noun("run")} of {findings.jobs.with_noun("job")}"
+  if findings.faults.is_empty() { return "No faults in {scope}." }
+
+  counts = Status.all.filter_map(status => {
+    count = findings.faults.count(entry => entry.status == status)
+    if count > 0 { some("{count.with_commas()} {status.label}") } else { none }
+  })
+
+  "{findings.faults.size.with_noun("fault")} in {scope}: {counts.join(", ")}."
+}
+
+fn entry_lines(entry: Entry) -> List<Text> {
+  messages = one_of_each_wording(entry.history)
+  var lines: List<Text> = ["{entry.id} [{entry.status.label}] {entry.stage}: {messages[0]}"]
+  for message in shortened(messages[1..]) { lines.push(field("also worded", message)) }
+  if entry.recurrence_of is some(id) { lines.push(field("same error as", id)) }
+
+  nights = night_ranges(entry.history.map(run => run.night))
+  runs = entry.history.size.with_noun("run")
+  lines.push(field("seen", "{nights}, in {runs} of {job_list(entry.jobs)}"))
+  lines.push(field("first night", estimate(entry.possible.first_night, entry.likely.first_night)))
+  lines.push(field("last night", estimate(entry.possible.last_night, entry.likely.last_night)))
+
+  for hiding in entry.hidden_behind { lines.push(hiding_line(hiding)) }
+  if not entry.hides.is_empty() { lines.push(field("in front of", entry.hides.join(", "))) }
+  if not entry.awaiting.is_empty() {
+    lines.push(field("awaiting", "a run past {entry.stage} in {job_list(entry.awaiting)}"))
+  }
+
+  lines
+}
+
+fn field(label: Str, value: Str) -> Text { "    {label.pad_end(15)}{value}" }
+
+fn hiding_line(hiding: Hiding) -> Text {
+  label = if hiding.is_certain { "hidden" } else { "maybe hidden" }
+  hider = if hiding.is_same_stage { "{hiding.fault} (same stage)" } else { hiding.fault }
+  field(label, "behind {hider} on {night_ranges(hiding.nights)}, in {job_list(hiding.jobs)}")
+}
+
+// Shows what was grouped as similar, leaving out messages that differ only in noise.
+fn one_of_each_wording(history: [FailedRun]) -> List<Text> {
+  var by_wording = Map<List<Text>, Text>()
+  for run in history {
+    _ = by_wording.get_or_insert_by(
+      Wording.of(run.message, run.job).words,
+      () => one_line(run.message),
+    )
+  }
+
+  by_wording.values()
+}
+
+fn one_line(message: Str) -> Text {
+  line = wording.without_colors(message).words().list().join(" ")
+  if line.is_empty() { return "(no message)" }
+  if line.size > max_message_bytes { "{line.first_bytes(max_message_bytes)}..." } else { line }
+}
+
+fn job_list(names: [Text]) -> Text { shortened(names).join(", ") }
+
+fn shortened(items: [Text]) -> List<Text> {
+  var shown = copy items.first_items(max_listed)
+  if items.size > max_listed {
+    shown.push("and {(items.size - max_listed).with_commas()} more")
+  }
+
+  shown
+}
+
+fn estimate(possible: Window, likely: Window) -> Text {
+  if likely == possible { return window_text(possible) }
+  "{window_text(possible)} (likely {window_text(likely)})"
+}
+
+fn window_text(window: Window) -> Text {
+  match (window.earliest, window.latest) {
+    (some(earliest), some(latest)) => range_text(earliest, latest)
+    (some(earliest), none) => "{earliest} or later"
+    (none, some(latest)) => "{latest} or earlier"
+    (none, none) => panic("a sighting sets one end of every window")
+  }
+}
+
+fn range_text(first: Date, last: Date) -> Text {
+  if first == last { "{first}" } else { "{first} to {last}" }
+}
+
+// Joins consecutive nights into ranges. They have to be in order, and may repeat.
+fn night_ranges(nights: [Date]) -> Text {
+  var ranges = List<Text>(), start = 0
+  for end in 1..=nights.size {
+    if end == nights.size or time.days_between(nights[end - 1], nights[end]) > 1 {
+      ranges.push(range_text(nights[start], nights[end - 1]))
+      start = end
+    }
+  }
+
+  ranges.join(", ")
+}
