@@ -14,14 +14,14 @@ pub fn Fault.first_seen(self) -> Night { @history[0].night }
 
 pub fn Fault.last_seen(self) -> Night { @history[@history.size - 1].night }
 
-// Returns the faults in the order that they were first seen.
+// Returns the faults in order of the night, the stage and the job in which they were first seen.
 pub fn find_all(jobs: [Job], similarity: Similarity) -> List<Fault> {
   var found = List<Fault>()
   for symptom, group in symptoms.group(sightings.find_all(jobs), jobs, similarity) {
     found.append(split_at_cures(symptom, group))
   }
 
-  found.sort_by(fault => (fault.first_seen(), fault.stage()))
+  found.sort_by(fault => (fault.first_seen(), fault.stage(), fault.history[0].job))
   found
 }
 

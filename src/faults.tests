@@ -41,3 +41,7 @@ test "there's no cure while a job has the fault before and after" {
 }
 
 expect numbered(".-! ...") == ".-! ..."
+
+test "faults that appear on the same night are ordered by stage and then by job" {
+  expect numbered("..c ..B b.b") == "..4 ..2 1.3"
+}

@@ -1,0 +1,211 @@
+// Compares whole reports with a slow model, which reads a sketch directly.
+import random
+import ./results { Results }
+import ./sketches { Sketch, farm }
+
+const stage_names = "a,b,c"
+
+data Cell { job: Int, night: Int, symbol: u8 }
+
+fn cells_of(lines: [Text]) -> List<Cell> {
+  var cells = List<Cell>()
+  for night in 0..lines[0].size {
+    for job, line in lines { cells.push(Cell { job, night, symbol: line[night] }) }
+  }
+
+  cells
+}
+
+fn got_past(symbol: u8, error: u8) -> Bool {
+  symbol == '.' or (symbol.is_letter() and symbol.lower_ascii() > error.lower_ascii())
+}
+
+// Whether the failure's job never got past its stage from then to that night, in either direction.
+fn may_reach(lines: [Text], failure: Cell, night: Int) -> Bool {
+  line = lines[failure.job].bytes
+  (low, high) = (min(failure.night, night), max(failure.night, night))
+  not line[max(low, 0)..min(high + 1, line.size)].any(symbol => got_past(symbol, failure.symbol))
+}
+
+// Whether two failures are directly known to be one fault.
+fn are_linked(lines: [Text], earlier: Cell, later: Cell) -> Bool {
+  if earlier.symbol != later.symbol { return false }
+  if later.night - earlier.night <= 1 { return true }
+  if earlier.job == later.job and may_reach(lines, earlier, later.night) { return true }
+
+  cells_of(lines).filter(cell => cell.symbol == earlier.symbol).all(cell => {
+    if cell.night == earlier.night { return may_reach(lines, cell, later.night - 1) }
+    if cell.night == later.night { return may_reach(lines, cell, earlier.night + 1) }
+    not earlier.night < cell.night < later.night
+  })
+}
+
+fn model_faults(lines: [Text]) -> List<List<Cell>> {
+  failures = cells_of(lines).filter(cell => cell.symbol.is_letter())
+  var labels = List.filled_by(failures.size, at => at)
+  for later in 0..failures.size {
+    earlier =
+      failures[..later].find_where(cell => are_linked(lines, cell, failures[later])) else continue
+    for at in earlier..=later {
+      if failures[at].symbol == failures[later].symbol { labels[at] = labels[earlier] }
+    }
+  }
+
+  var by_label = Map<Int, List<Cell>>()
+  for at, failure in failures { by_label.get_or_insert(labels[at], []).push(failure) }
+  by_label.values().sorted_by(cells => (cells[0].night, cells[0].symbol.lower_ascii()))
+}
+
+// `allows` says whether the fault may have been there on a night. It's also asked about the night
+// before the results and the night after them, which stand for all the unknown ones.
+fn model_lifetime(night_count: Int, history: [Cell], allows: fn(Int) -> Bool) -> Lifetime {
+  allowed = List.filled_by(night_count + 2, at => at - 1).filter(night => allows(night))
+  (earliest, latest) = (allowed[0], allowed[allowed.size - 1])
+  Lifetime {
+    first_night: Window {
+      earliest: if earliest < 0 { none } else { date(earliest) },
+      latest: date(history[0].night),
+    },
+    last_night: Window {
+      earliest: date(history[history.size - 1].night),
+      latest: if latest == night_count { none } else { date(latest) },
+    },
+  }
+}
+
+// Returns (hider, night, is certain) for each run that hid the fault.
+fn model_covers(lines: [Text], histories: [List<Cell>], hidden: Int) -> Set<(Text, Int, Bool)> {
+  var covers = Set<(Text, Int, Bool)>()
+  for hider, history in histories {
+    for stop in history {
+      seen = histories[hidden].filter(
+        cell => cell.job == stop.job and may_reach(lines, cell, stop.night)
+      )
+      if hider == hidden or seen.is_empty() { continue }
+
+      (first, last) = (seen[0], seen[seen.size - 1])
+      is_certain = first.night < stop.night < last.night
+      is_neighbor = history.any(cell => {
+        if cell.job != stop.job or not may_reach(lines, first, cell.night) { return false }
+        line = lines[cell.job].bytes
+        (cell.night < first.night and not line[cell.night + 1..first.night].any(c => c.is_letter()))
+          or (cell.night > last.night
+            and not line[last.night + 1..cell.night].any(c => c.is_letter()))
+      })
+
+      if stop.symbol.lower_ascii() < first.symbol.lower_ascii() or is_certain or is_neighbor {
+        covers.add(("F{hider + 1}", stop.night, is_certain))
+      }
+    }
+  }
+
+  covers
+}
+
+fn check_against_model(lines: [Text]) {
+  entries = Report.of(farm(lines), Stages.parse(stage_names), 80).faults
+  histories = model_faults(lines)
+  expect entries.size == histories.size
+
+  for at, entry in entries {
+    history = histories[at]
+    (first, last) = (history[0], history[history.size - 1])
+    expect entry.stage == "{Char(first.symbol.lower_ascii())}"
+    expect entry.history.map(run => "{run.job} {run.night}")
+      == history.map(cell => "job{cell.job} {date(cell.night)}")
+    expect entry.recurrence_of
+      == histories[..at]
+        .find_last_where(cells => cells[0].symbol == first.symbol)
+        .map(previous => "F{previous + 1}")
+
+    night_count = lines[0].size
+    expect entry.possible == model_lifetime(night_count, history, night => {
+      history.any(cell => may_reach(lines, cell, night))
+    })
+
+    expect entry.likely == model_lifetime(night_count, history, night => {
+      nearest = if night < first.night { first.night } else { min(night, last.night) }
+      history.all(cell => cell.night != nearest or may_reach(lines, cell, night))
+    })
+
+    covers = model_covers(lines, histories, at)
+    var reported = Set<(Text, Int, Bool)>()
+    for hiding in entry.hidden_behind {
+      for night in hiding.nights {
+        reported.add((hiding.fault, night.day_number(), hiding.is_certain))
+      }
+    }
+
+    expect reported == covers
+    behind = entries.filter(other => other.hidden_behind.any(hiding => hiding.fault == entry.id))
+    expect entry.hides == behind.map(other => other.id)
+
+    uncured = history.filter(cell => may_reach(lines, cell, night_count))
+    expect Set.of(entry.awaiting) == Set.of(uncured.map(cell => "job{cell.job}"))
+    expect entry.status
+      == if uncured.is_empty() {
+        :fixed
+      } else if history.any(cell => cell.night == last.night and not uncured.has(cell)) {
+        :probably_fixed
+      } else if covers.any(((_, night, _)) => night > last.night) {
+        :hidden
+      } else {
+        :open
+      }
+  }
+}
+
+test "a report agrees with the model" (sketch: Sketch) { check_against_model(sketch.lines()) }
+
+test "a report agrees with the model for every short history of two jobs" {
+  symbols = ".-abB"
+  for code in 0..symbols.size.pow(6) {
+    drawn =
+      List.filled_by(6, place => "{Char(symbols[code / symbols.size.pow(place) % symbols.size])}")
+    check_against_model([drawn[..3].join(""), drawn[3..].join("")])
+  }
+}
+
+fn faults_from_csv(cells: [Cell]) -> List<Entry> {
+  var text = "night,job,status,stage,message\n"
+  for cell in cells {
+    outcome: Text = match cell.symbol {
+      '.' => "passed,,"
+      '-' => "skipped,,"
+      '!' => "blocked,c,no machine"
+      else => "failed,{Char(cell.symbol.lower_ascii())},{if cell.symbol == 'B' { "hung" } else { "died" }}"
+    }
+
+    text.add("{date(cell.night)},job{cell.job},{outcome}\n")
+  }
+
+  stages = Stages.parse(stage_names)
+  var results = Results()
+  results.add_csv(text, stages)
+  Report.of(results.into_jobs(), stages, 80).faults
+}
+
+test "leaving out the skipped and blocked runs changes no fault" (sketch: Sketch) {
+  cells = cells_of(sketch.lines())
+  expect faults_from_csv(cells.filter(cell => cell.symbol is not '-' | '!'))
+    == faults_from_csv(cells)
+}
+
+test "the order of the rows changes no fault" (sketch: Sketch, seed: u64) {
+  cells = cells_of(sketch.lines())
+  var shuffled = copy cells, rng = random.new(seed)
+  rng.shuffle(edit shuffled)
+  expect faults_from_csv(shuffled) == faults_from_csv(cells)
+}
+
+test "the first and last dates that can be written are ordinary nights" {
+  stages = Stages.parse(stage_names)
+  var results = Results()
+  results.add_csv(
+    "night,job,status,stage,message\n0000-01-01,api,passed,,\n2027-03-01,api,failed,a,\n9999-12-31,api,passed,,\n",
+    stages,
+  )
+  possible = Report.of(results.into_jobs(), stages, 80).faults[0].possible
+  expect possible.first_night.earliest == Date.of(0, 1, 2)
+  expect possible.last_night.latest == Date.of(9999, 12, 30)
+}
