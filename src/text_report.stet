@@ -1,4 +1,4 @@
-// Lays out a report for a person to read. Long messages and lists of jobs are cut short.
+// Lays out a report for a person to read. Long messages and lists are cut short.
 import printf
 import time { Date }
 import ./lifetimes { Status }
@@ -107,7 +107,8 @@ fn range_text(first: Date, last: Date) -> Text {
   if first == last { "{first}" } else { "{first} to {last}" }
 }
 
-// Joins consecutive nights into ranges. They have to be in order, and may repeat.
+// Joins consecutive nights into ranges, or counts them if there are many gaps. They have to be in
+// order, and may repeat.
 fn night_ranges(nights: [Date]) -> Text {
   var ranges = List<Text>(), start = 0
   for end in 1..=nights.size {
@@ -117,5 +118,6 @@ fn night_ranges(nights: [Date]) -> Text {
     }
   }
 
-  ranges.join(", ")
+  if ranges.size <= max_listed { return ranges.join(", ") }
+  "{Set.of(nights).size.with_noun("night")} from {nights[0]} to {nights[nights.size - 1]}"
 }

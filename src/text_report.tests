@@ -21,6 +21,11 @@ test "a long list of jobs is cut short" {
     .contains("5 runs of job0, job1, job2, and 2 more\n")
 }
 
+test "nights with many gaps are counted" {
+  expect rendered(farm(["aa-a-a"])).contains(" 1970-01-01 to 1970-01-02, 1970-01-04, 1970-01-06, ")
+  expect rendered(farm(["aa-a-a-a", "a"])).contains(" 5 nights from 1970-01-01 to 1970-01-08, ")
+}
+
 test "a cover in the same stage is marked" {
   expect rendered(farm(["bBb"])).contains("  hidden         behind F2 (same stage) on 1970-01-02")
 }
