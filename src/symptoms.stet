@@ -57,8 +57,22 @@ fn Catalog.symptoms_with(self, stage: Stage, word: Text) -> [Size] {
   if @by_word.get((stage, word)) is some(symptoms) { symptoms } else { [] }
 }
 
+// Walks both sorted lists, and stops as soon as too few words are left.
 fn are_similar(a: Wording, b: Wording, similarity: Similarity) -> Bool {
-  in_both = a.words.count(word => b.has(word))
-  in_either = a.words.size + b.words.size - in_both
-  in_both * 100 >= in_either * similarity
+  // This is the least `shared` for which shared / (total - shared) reaches the percentage.
+  total = a.words.size + b.words.size
+  var needed = (total * similarity).ceil_div(100 + similarity), in_a = 0, in_b = 0
+  while 0 < needed <= min(a.words.size - in_a, b.words.size - in_b) {
+    if a.words[in_a] < b.words[in_b] {
+      in_a += 1
+    } else if a.words[in_a] == b.words[in_b] {
+      in_a += 1
+      in_b += 1
+      needed -= 1
+    } else {
+      in_b += 1
+    }
+  }
+
+  needed == 0
 }

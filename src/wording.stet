@@ -12,10 +12,6 @@ pub fn Wording.of(message: Str, job_name: Str) -> Wording {
   Wording { words }
 }
 
-pub fn Wording.has(self, word: Str) -> Bool {
-  @words.get(@words.partition_point(other => other < word)) is some(found) and found == word
-}
-
 fn is_word_char(c: Char) -> Bool { unicode.is_letter(c) or c.is_digit() or c == '_' }
 
 const calendar_words = Set.of(
