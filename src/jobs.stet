@@ -26,8 +26,19 @@ pub fn Job.add(edit self, take run: Run) -> Bool {
   true
 }
 
+// The spec's only kind of evidence. A skipped or blocked run is never this.
+pub spec fn is_evidence(run: Run, stage: Int) -> Bool {
+  run.outcome is :passed or (run.outcome is :failed(later, _) and stage < later)
+}
+
+pub spec fn Job.is_clear(self, stage: Int, night: Int) -> Bool {
+  any run in @runs { run.night == night and is_evidence(run, stage) }
+}
+
 // Whether the run shows that the stage was working, for that job on that night.
 pub fn Run.gets_past(self, stage: Stage) -> Bool {
+  claim result == is_evidence(self, stage)
+
   match @outcome {
     :passed => true
     :failed(stopped_at, _) => stopped_at > stage
@@ -37,8 +48,30 @@ pub fn Run.gets_past(self, stage: Stage) -> Bool {
 
 // The nights on which the job got past the stage, in order.
 pub fn Job.clear_nights(self, stage: Stage) -> List<Night> {
+  claim every night in result { @is_clear(stage, night) }
+  claim every run in @runs {
+    if is_evidence(run, stage) { result.has(run.night) }
+  }
+
+  claim every i in 0..result.size {
+    every j in 0..i { result[j] < result[i] }
+  }
+
   var clear = List<Night>()
-  for run in @runs {
+  for at, run in @runs {
+    invariant every night in clear { @is_clear(stage, night) }
+    invariant every i in 0..at {
+      if is_evidence(@runs[i], stage) { clear.has(@runs[i].night) }
+    }
+
+    invariant every i in 0..clear.size {
+      every j in 0..i { clear[j] < clear[i] }
+    }
+
+    invariant every night in clear {
+      every i in at..@runs.size { night < @runs[i].night }
+    }
+
     if run.gets_past(stage) { clear.push(run.night) }
   }
 

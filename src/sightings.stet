@@ -1,6 +1,6 @@
 // Finds, for each failed run, the nearest nights on which its job got past the stage that failed.
 // Those are called clear nights, and they're the only evidence that a fault was absent.
-import ./jobs { Job, Stage }
+import ./jobs { Job, Stage, is_evidence }
 import ./nights { Night }
 
 // A failed run.
@@ -21,8 +21,40 @@ pub fn Sighting.spell(self) -> Spell {
   Spell { job: @job, clear_before: @clear_before, clear_after: @clear_after }
 }
 
+// The job really failed like this, and the clear nights are its nearest ones on either side.
+pub spec fn Sighting.is_true_of(self, job: Job) -> Bool {
+  (any run in job.runs {
+    run.night == @night
+      and run.outcome is :failed(stage, message)
+      and stage == @stage
+      and message == @message
+  })
+    and (if @clear_before is some(clear) {
+      clear < @night and job.is_clear(@stage, clear)
+    } else {
+      true
+    })
+    and (if @clear_after is some(clear) {
+      @night < clear and job.is_clear(@stage, clear)
+    } else {
+      true
+    })
+    and every run in job.runs { not (is_evidence(run, @stage) and @is_in_spell(run.night)) }
+}
+
+pub spec fn Sighting.is_in_spell(self, night: Int) -> Bool {
+  not (@clear_before is some(before) and night <= before)
+    and not (@clear_after is some(after) and after <= night)
+}
+
+pub spec fn Sighting.is_true(self, jobs: [Job]) -> Bool {
+  @job < jobs.size and @is_true_of(jobs[@job])
+}
+
 // Returns a sighting for each failed run, in order of night and then of job.
 pub fn find_all(jobs: [Job]) -> List<Sighting> {
+  claim every sighting in result { sighting.is_true(jobs) }
+
   var found = List<Sighting>()
   for position, job in jobs { found.append(find_in_job(position, job)) }
   found.sort_by_int(sighting => sighting.night)
@@ -30,8 +62,13 @@ pub fn find_all(jobs: [Job]) -> List<Sighting> {
 }
 
 fn find_in_job(position: Size, job: Job) -> List<Sighting> {
+  claim every sighting in result { sighting.job == position and sighting.is_true_of(job) }
+
   var found = List<Sighting>(), clear_by_stage = Map<Stage, List<Night>>()
   for run in job.runs {
+    invariant every cached, nights in clear_by_stage { nights == job.clear_nights(cached) }
+    invariant every sighting in found { sighting.job == position and sighting.is_true_of(job) }
+
     :failed(stage, message) = run.outcome else continue
     clear = clear_by_stage.get_or_insert_by(stage, () => job.clear_nights(stage))
     next = clear.partition_point(night => night < run.night)
