@@ -2,7 +2,7 @@
 // new fault.
 import ./jobs { Job, Stage }
 import ./nights { Night }
-import ./sightings { Sighting, Spell }
+import ./sightings { Sighting, Slot, Spell, failed_runs, mentions }
 import ./symptoms { Similarity }
 
 // The history is in order of night and then of job.
@@ -16,8 +16,27 @@ pub fn Fault.last_seen(self) -> Night { @history[@history.size - 1].night }
 
 // Returns the faults in order of the night, the stage and the job in which they were first seen.
 pub fn find_all(jobs: [Job], similarity: Similarity) -> List<Fault> {
+  // Every failed run is in exactly one fault's history, once, and no other run is in any.
+  claim every slot: Slot {
+    result.sum(fault => mentions(fault.history, slot)) == failed_runs(jobs, slot)
+  }
+
+  claim every fault in result {
+    every sighting in fault.history { sighting.is_true(jobs) }
+  }
+
+  groups = symptoms.group(sightings.find_all(jobs), jobs, similarity)
   var found = List<Fault>()
-  for symptom, group in symptoms.group(sightings.find_all(jobs), jobs, similarity) {
+  for symptom, group in groups {
+    invariant every fault in found {
+      every sighting in fault.history { sighting.is_true(jobs) }
+    }
+
+    invariant every slot: Slot {
+      found.sum(fault => mentions(fault.history, slot))
+        == groups[..symptom].sum(each => mentions(each, slot))
+    }
+
     found.append(split_at_cures(symptom, group))
   }
 
@@ -26,11 +45,29 @@ pub fn find_all(jobs: [Job], similarity: Similarity) -> List<Fault> {
 }
 
 fn split_at_cures(symptom: Size, group: [Sighting]) -> List<Fault> {
+  claim every fault in result {
+    every sighting in fault.history { group.has(sighting) }
+  }
+
+  claim every slot: Slot {
+    result.sum(fault => mentions(fault.history, slot)) == mentions(group, slot)
+  }
+
   returns = nights_of_return(group)
   var found = List<Fault>(), start = 0
-  for end in 1..=group.size {
-    is_last = end == group.size
-      or (group[end].night != group[end - 1].night and returns.has(group[end].night))
+  for at, sighting in group {
+    invariant 0 <= start <= at and (at < group.size or start == at)
+    invariant every fault in found {
+      every member in fault.history { group.has(member) }
+    }
+
+    invariant every slot: Slot {
+      found.sum(fault => mentions(fault.history, slot)) == mentions(group[..start], slot)
+    }
+
+    end = at + 1
+    is_last =
+      end == group.size or (group[end].night != sighting.night and returns.has(group[end].night))
     if is_last {
       found.push(Fault { symptom, history: group[start..end] })
       start = end

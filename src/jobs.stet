@@ -35,6 +35,10 @@ pub spec fn Job.is_clear(self, stage: Int, night: Int) -> Bool {
   any run in @runs { run.night == night and is_evidence(run, stage) }
 }
 
+pub spec fn Job.failed_on(self, night: Int) -> Bool {
+  any run in @runs { run.night == night and run.outcome is :failed(_, _) }
+}
+
 // Whether the run shows that the stage was working, for that job on that night.
 pub fn Run.gets_past(self, stage: Stage) -> Bool {
   claim result == is_evidence(self, stage)

@@ -51,21 +51,56 @@ pub spec fn Sighting.is_true(self, jobs: [Job]) -> Bool {
   @job < jobs.size and @is_true_of(jobs[@job])
 }
 
+// One job on one night, which has at most one run.
+pub spec data Slot { job: Int, night: Int }
+
+pub spec fn mentions(found: [Sighting], slot: Slot) -> Int {
+  found.count(sighting => sighting.job == slot.job and sighting.night == slot.night)
+}
+
+pub spec fn failed_runs(jobs: [Job], slot: Slot) -> Int {
+  if 0 <= slot.job < jobs.size and jobs[slot.job].failed_on(slot.night) { 1 } else { 0 }
+}
+
 // Returns a sighting for each failed run, in order of night and then of job.
 pub fn find_all(jobs: [Job]) -> List<Sighting> {
   claim every sighting in result { sighting.is_true(jobs) }
+  claim every slot: Slot { mentions(result, slot) == failed_runs(jobs, slot) }
 
   var found = List<Sighting>()
-  for position, job in jobs { found.append(find_in_job(position, job)) }
+  for position, job in jobs {
+    invariant every sighting in found { sighting.is_true(jobs) }
+    invariant every slot: Slot {
+      mentions(found, slot) == if slot.job < position { failed_runs(jobs, slot) } else { 0 }
+    }
+
+    found.append(find_in_job(position, job))
+  }
+
   found.sort_by_int(sighting => sighting.night)
   found
 }
 
 fn find_in_job(position: Size, job: Job) -> List<Sighting> {
   claim every sighting in result { sighting.job == position and sighting.is_true_of(job) }
+  claim every slot: Slot {
+    mentions(result, slot) == if slot.job == position and job.failed_on(slot.night) { 1 } else { 0 }
+  }
 
   var found = List<Sighting>(), clear_by_stage = Map<Stage, List<Night>>()
-  for run in job.runs {
+  for at, run in job.runs {
+    invariant every slot: Slot {
+      mentions(found, slot)
+        == if slot.job == position
+            and (any i in 0..at {
+              job.runs[i].night == slot.night and job.runs[i].outcome is :failed(_, _)
+            }) {
+              1
+            } else {
+              0
+            }
+    }
+
     invariant every cached, nights in clear_by_stage { nights == job.clear_nights(cached) }
     invariant every sighting in found { sighting.job == position and sighting.is_true_of(job) }
 

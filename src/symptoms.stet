@@ -1,6 +1,6 @@
 // Groups failed runs by symptom: the same stage, and a similar message.
 import ./jobs { Job, Stage }
-import ./sightings { Sighting }
+import ./sightings { Sighting, Slot, mentions }
 import ./wording { Wording }
 
 // How many of all the words in two messages have to be in both, as a percentage.
@@ -8,8 +8,24 @@ pub type Similarity = Int where 1 <= it <= 100
 
 // Returns the sightings of each symptom, in the order that they were given.
 pub fn group(sightings: [Sighting], jobs: [Job], similarity: Similarity) -> List<List<Sighting>> {
+  claim every each in result {
+    every sighting in each { sightings.has(sighting) }
+  }
+
+  claim every slot: Slot {
+    result.sum(each => mentions(each, slot)) == mentions(sightings, slot)
+  }
+
   var catalog = Catalog { similarity }, groups = List<List<Sighting>>()
-  for sighting in sightings {
+  for at, sighting in sightings {
+    invariant every each in groups {
+      every member in each { sightings.has(member) }
+    }
+
+    invariant every slot: Slot {
+      groups.sum(each => mentions(each, slot)) == mentions(sightings[..at], slot)
+    }
+
     wording = Wording.of(sighting.message, jobs[sighting.job].name)
     symptom = catalog.classify(sighting.stage, wording)
     if symptom == groups.size { groups.push([]) }
