@@ -2,11 +2,12 @@
 // new fault.
 import ./jobs { Job, Stage }
 import ./nights { Night }
-import ./sightings { Sighting, Slot, Spell, failed_runs, mentions }
+import ./sightings { Sighting, Slot, Spell, failed_runs, is_history, mentions }
 import ./symptoms { Similarity }
 
 // The history is in order of night and then of job.
-pub data Fault { symptom: Size, history: List<Sighting> } where not history.is_empty()
+pub type Fault { pub readonly symptom: Size, pub readonly history: List<Sighting> }
+  claim not @history.is_empty() and is_history(@history)
 
 pub fn Fault.stage(self) -> Stage { @history[0].stage }
 
@@ -45,6 +46,7 @@ pub fn find_all(jobs: [Job], similarity: Similarity) -> List<Fault> {
 }
 
 fn split_at_cures(symptom: Size, group: [Sighting]) -> List<Fault> {
+  proved require is_history(group)
   claim every fault in result {
     every sighting in fault.history { group.has(sighting) }
   }

@@ -62,9 +62,21 @@ pub spec fn failed_runs(jobs: [Job], slot: Slot) -> Int {
   if 0 <= slot.job < jobs.size and jobs[slot.job].failed_on(slot.night) { 1 } else { 0 }
 }
 
+pub spec fn are_in_order(found: [Sighting]) -> Bool {
+  every i in 0..found.size {
+    every j in 0..i { found[j].night <= found[i].night }
+  }
+}
+
+// Whether the sightings could be those of one fault.
+pub spec fn is_history(found: [Sighting]) -> Bool {
+  are_in_order(found) and every sighting in found { sighting.stage == found[0].stage }
+}
+
 // Returns a sighting for each failed run, in order of night and then of job.
 pub fn find_all(jobs: [Job]) -> List<Sighting> {
   claim every sighting in result { sighting.is_true(jobs) }
+  claim are_in_order(result)
   claim every slot: Slot { mentions(result, slot) == failed_runs(jobs, slot) }
 
   var found = List<Sighting>()

@@ -1,6 +1,6 @@
 // Groups failed runs by symptom: the same stage, and a similar message.
 import ./jobs { Job, Stage }
-import ./sightings { Sighting, Slot, mentions }
+import ./sightings { Sighting, Slot, are_in_order, is_history, mentions }
 import ./wording { Wording }
 
 // How many of all the words in two messages have to be in both, as a percentage.
@@ -8,6 +8,8 @@ pub type Similarity = Int where 1 <= it <= 100
 
 // Returns the sightings of each symptom, in the order that they were given.
 pub fn group(sightings: [Sighting], jobs: [Job], similarity: Similarity) -> List<List<Sighting>> {
+  proved require are_in_order(sightings)
+  claim every each in result { is_history(each) }
   claim every each in result {
     every sighting in each { sightings.has(sighting) }
   }
@@ -18,8 +20,14 @@ pub fn group(sightings: [Sighting], jobs: [Job], similarity: Similarity) -> List
 
   var catalog = Catalog { similarity }, groups = List<List<Sighting>>()
   for at, sighting in sightings {
+    invariant groups.size == catalog.symptoms.size
+    invariant every each in groups { are_in_order(each) }
+    invariant every i in 0..groups.size {
+      every member in groups[i] { member.stage == catalog.symptoms[i].stage }
+    }
+
     invariant every each in groups {
-      every member in each { sightings.has(member) }
+      every member in each { sightings[..at].has(member) }
     }
 
     invariant every slot: Slot {
@@ -35,16 +43,30 @@ pub fn group(sightings: [Sighting], jobs: [Job], similarity: Similarity) -> List
   groups
 }
 
+data Symptom { stage: Stage, first_wording: Wording }
+
 // The symptoms so far, numbered from 0. A message is compared only with each one's first message,
 // so a chain of small differences can't join unrelated errors.
 type Catalog {
   similarity: Similarity,
-  first_wordings: List<Wording> = [],
+  symptoms: List<Symptom> = [],
   by_word: Map<(Stage, Text), List<Size>> = Map(),  // the symptoms whose first message has the word
   classified: Map<(Stage, List<Text>), Size> = Map(),
 }
+  claim every key, listed in @by_word {
+    every symptom in listed { is_in_stage(@symptoms, symptom, key.0) }
+  }
+  claim every key, symptom in @classified { is_in_stage(@symptoms, symptom, key.0) }
+
+spec fn is_in_stage(symptoms: [Symptom], symptom: Int, stage: Int) -> Bool {
+  0 <= symptom < symptoms.size and symptoms[symptom].stage == stage
+}
 
 fn Catalog.classify(edit self, stage: Stage, wording: Wording) -> Size {
+  claim is_in_stage(@symptoms, result, stage)
+  claim (old @symptoms).is_prefix_of(@symptoms)
+  claim @symptoms.size == max(old @symptoms.size, result + 1) and result <= old @symptoms.size
+
   if @classified.get((stage, wording.words)) is some(known) { return known }
   symptom = @earliest_similar(stage, wording) else @add(stage, wording)
   @classified[(stage, wording.words)] = symptom
@@ -52,20 +74,23 @@ fn Catalog.classify(edit self, stage: Stage, wording: Wording) -> Size {
 }
 
 fn Catalog.add(edit self, stage: Stage, wording: Wording) -> Size {
-  symptom = @first_wordings.size
-  @first_wordings.push(wording)
+  symptom = @symptoms.size
+  @symptoms.push(Symptom { stage, first_wording: wording })
   for word in wording.words { @by_word.get_or_insert((stage, word), []).push(symptom) }
   symptom
 }
 
 fn Catalog.earliest_similar(self, stage: Stage, wording: Wording) -> Size? {
+  claim if result is some(symptom) { is_in_stage(@symptoms, symptom, stage) }
+
   // A similar message lacks at most `may_lack` of these words. So it has one of any `may_lack + 1`
   // of them, and looking up the rarest is enough.
   may_lack = wording.words.size * (100 - @similarity) / 100
   by_rarity = wording.words.sorted_by(word => @symptoms_with(stage, word).size)
   by_rarity.first_items(may_lack + 1)
-    .filter_map(word => @symptoms_with(stage, word)
-      .first_where(symptom => { are_similar(@first_wordings[symptom], wording, @similarity) }))
+    .filter_map(word => @symptoms_with(stage, word).first_where(symptom => {
+      are_similar(@symptoms[symptom].first_wording, wording, @similarity)
+    }))
     .min()
 }
 
