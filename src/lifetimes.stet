@@ -1,15 +1,43 @@
 // Works out when a fault may have begun and ended, from the clear nights around its failed runs.
 import ./faults { Fault }
+import ./jobs { Job, is_evidence }
 import ./nights { Night }
 
 // The nights strictly between two clear ones. A side that's none has no known limit.
 pub data Bounds { clear_before: Night?, clear_after: Night? }
 
+spec fn Bounds.allow(self, night: Int) -> Bool {
+  not (@clear_before is some(before) and night <= before)
+    and not (@clear_after is some(after) and after <= night)
+}
+
 // All the nights on which the fault may have been there, in any of the jobs that it hit.
 pub fn possible(fault: Fault) -> Bounds {
+  // The bounds take in every sighting's spell, and are no wider than that needs.
+  claim every seen in fault.history {
+    every night: Night {
+      if seen.is_in_spell(night) { result.allow(night) }
+    }
+  }
+
+  claim any seen in fault.history { seen.clear_before == result.clear_before }
+  claim any seen in fault.history { seen.clear_after == result.clear_after }
+  claim (result.clear_before is none) == fault.history.any(seen => seen.clear_before is none)
+  claim (result.clear_after is none) == fault.history.any(seen => seen.clear_after is none)
+
   first = fault.history[0]
   var before = first.clear_before, after = first.clear_after
-  for sighting in fault.history {
+  for at, sighting in fault.history {
+    invariant any seen in fault.history { seen.clear_before == before }
+    invariant any seen in fault.history { seen.clear_after == after }
+    invariant every seen in fault.history[..at] {
+      if before is some(limit) { seen.clear_before is some(clear) and limit <= clear }
+    }
+
+    invariant every seen in fault.history[..at] {
+      if after is some(limit) { seen.clear_after is some(clear) and clear <= limit }
+    }
+
     before = earlier_limit(before, sighting.clear_before)
     after = later_limit(after, sighting.clear_after)
   }
@@ -24,6 +52,12 @@ fn later_limit(a: Night?, b: Night?) -> Night? { max(try a, try b) }
 // The same, supposing that it reached its first jobs together and left its last jobs together.
 // One job in hundreds that's hidden or retired makes `possible` wide, but doesn't affect this.
 pub fn likely(fault: Fault) -> Bounds {
+  claim if result.clear_after is not none {
+    any seen in fault.history {
+      seen.night == fault.last_seen() and seen.clear_after == result.clear_after
+    }
+  }
+
   first = fault.history.filter(sighting => sighting.night == fault.first_seen())
   last = fault.history.filter(sighting => sighting.night == fault.last_seen())
   Bounds {
@@ -44,4 +78,36 @@ pub fn status(fault: Fault, is_hidden_since: Bool) -> Status {
   if possible(fault).clear_after is not none { return :fixed }
   if likely(fault).clear_after is not none { return :probably_fixed }
   if is_hidden_since { :hidden } else { :open }
+}
+
+// A fault is called fixed exactly when each of its failed runs has been followed by a run of the
+// same job that got past its stage. Even "probably fixed" takes such a run, after all the failures.
+pub proof fn a_cure_needs_evidence(fault: Fault, jobs: [Job], is_hidden_since: Bool) {
+  require every seen in fault.history { seen.is_true(jobs) }
+
+  claim (status(fault, is_hidden_since) == :fixed) == every seen in fault.history {
+    any run in jobs[seen.job].runs { run.night > seen.night and is_evidence(run, fault.stage()) }
+  }
+
+  claim if status(fault, is_hidden_since) == :probably_fixed {
+    any seen in fault.history {
+      any run in jobs[seen.job].runs {
+        run.night > fault.last_seen() and is_evidence(run, fault.stage())
+      }
+    }
+  }
+}
+
+// Nobody is sent to look for a cause among too few nights. A night is only ruled out if each job
+// got past the stage on it, or between it and that job's failures.
+pub proof fn ruling_out_needs_evidence(fault: Fault, jobs: [Job], night: Night) {
+  require every seen in fault.history { seen.is_true(jobs) }
+  require not possible(fault).allow(night)
+
+  claim every seen in fault.history {
+    any run in jobs[seen.job].runs {
+      is_evidence(run, fault.stage())
+        and (night <= run.night < seen.night or seen.night < run.night <= night)
+    }
+  }
 }
