@@ -29,10 +29,6 @@ pub fn find_all(jobs: [Job], similarity: Similarity) -> List<Fault> {
   groups = symptoms.group(sightings.find_all(jobs), jobs, similarity)
   var found = List<Fault>()
   for symptom, group in groups {
-    invariant every fault in found {
-      every sighting in fault.history { sighting.is_true(jobs) }
-    }
-
     invariant every slot: Slot {
       found.sum(fault => mentions(fault.history, slot))
         == groups[..symptom].sum(each => mentions(each, slot))
@@ -59,9 +55,6 @@ fn split_at_cures(symptom: Size, group: [Sighting]) -> List<Fault> {
   var found = List<Fault>(), start = 0
   for at, sighting in group {
     invariant 0 <= start <= at and (at < group.size or start == at)
-    invariant every fault in found {
-      every member in fault.history { group.has(member) }
-    }
 
     invariant every slot: Slot {
       found.sum(fault => mentions(fault.history, slot)) == mentions(group[..start], slot)

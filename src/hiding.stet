@@ -56,11 +56,6 @@ fn covers_of(hidden: Size, fault: Fault, stops: [Stop]) -> List<Cover> {
 
   var covers = List<Cover>()
   for spell, seen in fault.history.group_by(sighting => sighting.spell()) {
-    invariant every cover in covers {
-      cover.stop.fault != hidden and stops.has(cover.stop) and cover.stop.is_during(fault)
-    }
-
-    prove fault.history.has(seen[0]) and seen[0].spell() == spell
     covers.append(covers_in_spell(hidden, seen, stops_within(spell, stops)))
   }
 

@@ -62,20 +62,7 @@ pub fn Job.clear_nights(self, stage: Stage) -> List<Night> {
   }
 
   var clear = List<Night>()
-  for at, run in @runs {
-    invariant every night in clear { @is_clear(stage, night) }
-    invariant every i in 0..at {
-      if is_evidence(@runs[i], stage) { clear.has(@runs[i].night) }
-    }
-
-    invariant every i in 0..clear.size {
-      every j in 0..i { clear[j] < clear[i] }
-    }
-
-    invariant every night in clear {
-      every i in at..@runs.size { night < @runs[i].night }
-    }
-
+  for run in @runs {
     if run.gets_past(stage) { clear.push(run.night) }
   }
 

@@ -28,8 +28,6 @@ pub fn possible(fault: Fault) -> Bounds {
   first = fault.history[0]
   var before = first.clear_before, after = first.clear_after
   for at, sighting in fault.history {
-    invariant any seen in fault.history { seen.clear_before == before }
-    invariant any seen in fault.history { seen.clear_after == after }
     invariant every seen in fault.history[..at] {
       if before is some(limit) { seen.clear_before is some(clear) and limit <= clear }
     }

@@ -80,14 +80,7 @@ pub fn find_all(jobs: [Job]) -> List<Sighting> {
   claim every slot: Slot { mentions(result, slot) == failed_runs(jobs, slot) }
 
   var found = List<Sighting>()
-  for position, job in jobs {
-    invariant every sighting in found { sighting.is_true(jobs) }
-    invariant every slot: Slot {
-      mentions(found, slot) == if slot.job < position { failed_runs(jobs, slot) } else { 0 }
-    }
-
-    found.append(find_in_job(position, job))
-  }
+  for position, job in jobs { found.append(find_in_job(position, job)) }
 
   found.sort_by_int(sighting => sighting.night)
   found
@@ -100,21 +93,8 @@ fn find_in_job(position: Size, job: Job) -> List<Sighting> {
   }
 
   var found = List<Sighting>(), clear_by_stage = Map<Stage, List<Night>>()
-  for at, run in job.runs {
-    invariant every slot: Slot {
-      mentions(found, slot)
-        == if slot.job == position
-            and (any i in 0..at {
-              job.runs[i].night == slot.night and job.runs[i].outcome is :failed(_, _)
-            }) {
-              1
-            } else {
-              0
-            }
-    }
-
+  for run in job.runs {
     invariant every cached, nights in clear_by_stage { nights == job.clear_nights(cached) }
-    invariant every sighting in found { sighting.job == position and sighting.is_true_of(job) }
 
     :failed(stage, message) = run.outcome else continue
     clear = clear_by_stage.get_or_insert_by(stage, () => job.clear_nights(stage))

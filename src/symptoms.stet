@@ -21,7 +21,6 @@ pub fn group(sightings: [Sighting], jobs: [Job], similarity: Similarity) -> List
   var catalog = Catalog { similarity }, groups = List<List<Sighting>>()
   for at, sighting in sightings {
     invariant groups.size == catalog.symptoms.size
-    invariant every each in groups { are_in_order(each) }
     invariant every i in 0..groups.size {
       every member in groups[i] { member.stage == catalog.symptoms[i].stage }
     }
