@@ -20,3 +20,16 @@
 6. The order of the rows and files makes no difference to the report.
 
 ## Other rules
+- Similar errors on two nights are separate faults if a job that failed that way on either night got
+  past the stage in between, unless some job has the error before and after without getting past.
+- A message joins the earliest group whose first message it's similar to. Case and word order don't
+  matter. Messages with no words form one group for each stage.
+- An error in the same stage is listed as hiding a fault only between two of its sightings in that
+  job, or if it's the job's nearest failure before or after them.
+- Faults are numbered by the night, the stage and the job name in which they were first seen. More
+  results can join two faults, and so change the numbers.
+- A night is a calendar date, so a range can include nights on which the farm didn't run.
+- One invalid row stops the command, with its line and no report.
+- A passed run that names a stage is invalid. A skipped or blocked run's stage and message are
+  ignored, and so are extra columns and spaces around any cell but the message.
+- Bytes that aren't UTF-8 are read as U+FFFD.
