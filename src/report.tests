@@ -1,9 +1,11 @@
 // Compares whole reports with a slow model, which reads a sketch directly.
 import random
 import ./results { Results }
-import ./sketches { Sketch, farm }
+import ./sketches { Sketch, farm, message_of, stage_of }
 
 const stage_names = "a,b,c"
+
+fn stage_name(symbol: u8) -> Str { ["a", "b", "c"][stage_of(symbol)] }
 
 data Cell { job: Int, night: Int, symbol: u8 }
 
@@ -17,7 +19,7 @@ fn cells_of(lines: [Text]) -> List<Cell> {
 }
 
 fn got_past(symbol: u8, error: u8) -> Bool {
-  symbol == '.' or (symbol.is_letter() and symbol.lower_ascii() > error.lower_ascii())
+  symbol == '.' or (symbol.is_letter() and stage_of(symbol) > stage_of(error))
 }
 
 // Whether the failure's job never got past its stage from then to that night, in either direction.
@@ -53,7 +55,7 @@ fn model_faults(lines: [Text]) -> List<List<Cell>> {
 
   var by_label = Map<Int, List<Cell>>()
   for at, failure in failures { by_label.get_or_insert(labels[at], []).push(failure) }
-  by_label.values().sorted_by(cells => (cells[0].night, cells[0].symbol.lower_ascii()))
+  by_label.values().sorted_by(cells => (cells[0].night, stage_of(cells[0].symbol)))
 }
 
 // `allows` says whether the fault may have been there on a night. It's also asked about the night
@@ -73,9 +75,11 @@ fn model_lifetime(night_count: Int, history: [Cell], allows: fn(Int) -> Bool) ->
   }
 }
 
-// Returns (hider, night, is certain) for each run that hid the fault.
-fn model_covers(lines: [Text], histories: [List<Cell>], hidden: Int) -> Set<(Text, Int, Bool)> {
-  var covers = Set<(Text, Int, Bool)>()
+data ModelCover { hider: Int, stop: Cell, is_certain: Bool }
+
+// Returns each run that hid the fault.
+fn model_covers(lines: [Text], histories: [List<Cell>], hidden: Int) -> List<ModelCover> {
+  var covers = List<ModelCover>()
   for hider, history in histories {
     for stop in history {
       seen = histories[hidden].filter(
@@ -93,8 +97,8 @@ fn model_covers(lines: [Text], histories: [List<Cell>], hidden: Int) -> Set<(Tex
             and not line[last.night + 1..cell.night].any(c => c.is_letter()))
       })
 
-      if stop.symbol.lower_ascii() < first.symbol.lower_ascii() or is_certain or is_neighbor {
-        covers.add(("F{hider + 1}", stop.night, is_certain))
+      if stage_of(stop.symbol) < stage_of(first.symbol) or is_certain or is_neighbor {
+        covers.push(ModelCover { hider, stop, is_certain })
       }
     }
   }
@@ -102,57 +106,89 @@ fn model_covers(lines: [Text], histories: [List<Cell>], hidden: Int) -> Set<(Tex
   covers
 }
 
-fn check_against_model(lines: [Text]) {
-  entries = Report.of(farm(lines), Stages.parse(stage_names), 80).faults
-  histories = model_faults(lines)
-  expect entries.size == histories.size
+fn model_jobs(cells: [Cell]) -> List<Text> {
+  Set.of(cells.map(cell => "job{cell.job}")).keys().sorted()
+}
 
-  for at, entry in entries {
-    history = histories[at]
-    (first, last) = (history[0], history[history.size - 1])
-    expect entry.stage == "{Char(first.symbol.lower_ascii())}"
-    expect entry.history.map(run => "{run.job} {run.night}")
-      == history.map(cell => "job{cell.job} {date(cell.night)}")
-    expect entry.recurrence_of
-      == histories[..at]
-        .find_last_where(cells => cells[0].symbol == first.symbol)
-        .map(previous => "F{previous + 1}")
+// There's one for each hider and certainty, in order of their first nights.
+fn model_hidings(histories: [List<Cell>], hidden: Int, covers: [ModelCover]) -> List<Hiding> {
+  var listed = List<Hiding>()
+  for hider, history in histories {
+    for is_certain in [true, false] {
+      stops = covers
+        .filter(cover => cover.hider == hider and cover.is_certain == is_certain)
+        .map(cover => cover.stop)
+      if stops.is_empty() { continue }
 
-    night_count = lines[0].size
-    expect entry.possible == model_lifetime(night_count, history, night => {
+      listed.push(Hiding {
+        fault: "F{hider + 1}",
+        is_certain,
+        is_same_stage: stage_of(history[0].symbol) == stage_of(histories[hidden][0].symbol),
+        nights: Set.of(stops.map(stop => date(stop.night))).keys(),
+        jobs: model_jobs(stops),
+      })
+    }
+  }
+
+  listed.sorted_by(hiding => hiding.nights[0])
+}
+
+fn model_entry(
+  lines: [Text],
+  histories: [List<Cell>],
+  covers: [List<ModelCover>],
+  at: Int,
+) -> Entry {
+  history = histories[at]
+  (first, last) = (history[0], history[history.size - 1])
+  night_count = lines[0].size
+  uncured = history.filter(cell => may_reach(lines, cell, night_count))
+  Entry {
+    id: "F{at + 1}",
+    status: if uncured.is_empty() {
+      :fixed
+    } else if history.any(cell => cell.night == last.night and not uncured.has(cell)) {
+      :probably_fixed
+    } else if covers[at].any(cover => cover.stop.night > last.night) {
+      :hidden
+    } else {
+      :open
+    },
+    stage: stage_name(first.symbol),
+    recurrence_of: histories[..at]
+      .find_last_where(cells => cells[0].symbol == first.symbol)
+      .map(previous => "F{previous + 1}"),
+    possible: model_lifetime(night_count, history, night => {
       history.any(cell => may_reach(lines, cell, night))
-    })
-
-    expect entry.likely == model_lifetime(night_count, history, night => {
+    }),
+    likely: model_lifetime(night_count, history, night => {
       nearest = if night < first.night { first.night } else { min(night, last.night) }
       history.all(cell => cell.night != nearest or may_reach(lines, cell, night))
-    })
-
-    covers = model_covers(lines, histories, at)
-    var reported = Set<(Text, Int, Bool)>()
-    for hiding in entry.hidden_behind {
-      for night in hiding.nights {
-        reported.add((hiding.fault, night.day_number(), hiding.is_certain))
-      }
-    }
-
-    expect reported == covers
-    behind = entries.filter(other => other.hidden_behind.any(hiding => hiding.fault == entry.id))
-    expect entry.hides == behind.map(other => other.id)
-
-    uncured = history.filter(cell => may_reach(lines, cell, night_count))
-    expect Set.of(entry.awaiting) == Set.of(uncured.map(cell => "job{cell.job}"))
-    expect entry.status
-      == if uncured.is_empty() {
-        :fixed
-      } else if history.any(cell => cell.night == last.night and not uncured.has(cell)) {
-        :probably_fixed
-      } else if covers.any(((_, night, _)) => night > last.night) {
-        :hidden
-      } else {
-        :open
-      }
+    }),
+    jobs: model_jobs(history),
+    awaiting: model_jobs(uncured),
+    hidden_behind: model_hidings(histories, at, covers[at]),
+    hides: List
+      .filled_by(histories.size, other => other)
+      .filter(other => covers[other].any(cover => cover.hider == at))
+      .map(other => "F{other + 1}"),
+    history: history.map(cell => FailedRun {
+      night: date(cell.night),
+      job: "job{cell.job}",
+      message: message_of(cell.symbol),
+    }),
   }
+}
+
+// Whole entries are compared, so that a new field can't be left out.
+fn check_against_model(lines: [Text]) {
+  findings = Report.of(farm(lines), Stages.parse(stage_names), 80)
+  expect findings.jobs == lines.size and findings.runs == cells_of(lines).size
+
+  histories = model_faults(lines)
+  covers = List.filled_by(histories.size, hidden => model_covers(lines, histories, hidden))
+  expect findings.faults.size == histories.size
+  for at, entry in findings.faults { expect entry == model_entry(lines, histories, covers, at) }
 }
 
 test "a report agrees with the model" (sketch: Sketch) { check_against_model(sketch.lines()) }

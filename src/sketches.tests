@@ -1,7 +1,7 @@
 // Lets a test draw a farm's results, with a line for each job and a character for each night.
 // The first night is 0. A dot is a pass, - a skipped run and ! a blocked one. The letters a, b and
 // c are an error in the first, second or third stage, and a capital is another error in that stage.
-import ./jobs { Job, Outcome, Run }
+import ./jobs { Job, Outcome, Run, Stage }
 
 pub table Mark | symbol: u8 {
   passed       | '.'
@@ -13,13 +13,20 @@ pub table Mark | symbol: u8 {
   third        | 'c'
 }
 
+// These two take the symbol of an error.
+pub fn stage_of(symbol: u8) -> Stage { symbol.lower_ascii() - 'a' }
+
+pub table message_of(symbol: u8) -> Str {
+  'A'..='C' => "timed out"
+  else      => "crashed"
+}
+
 fn outcome(symbol: u8) -> Outcome {
   match symbol {
     '.' => :passed
     '-' => :skipped
     '!' => :blocked
-    'a'..='c' => :failed(symbol - 'a', "crashed")
-    'A'..='C' => :failed(symbol - 'A', "timed out")
+    'a'..='c' | 'A'..='C' => :failed(stage_of(symbol), message_of(symbol))
     else => panic("a sketch has an unknown character")
   }
 }
