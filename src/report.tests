@@ -1,18 +1,30 @@
 // Compares whole reports with a slow model, which reads a sketch directly.
 import random
 import ./results { Results }
-import ./sketches { Sketch, farm, message_of, stage_of }
+import ./sketches { SimilarSketch, Sketch, farm, message_of, stage_of }
 
 const stage_names = "a,b,c"
 
 fn stage_name(symbol: u8) -> Str { ["a", "b", "c"][stage_of(symbol)] }
 
-data Cell { job: Int, night: Int, symbol: u8 }
+// A failure's `symptom` is the symbol of the first error in its group.
+data Cell { job: Int, night: Int, symbol: u8, symptom: u8 }
+
+table are_alike(a: u8, b: u8) -> Bool {
+  'x' or 'z' | 'y'        => true
+  'y'        | 'x' or 'z' => true
+  _          | _          => a == b
+}
 
 fn cells_of(lines: [Text]) -> List<Cell> {
-  var cells = List<Cell>()
+  var cells = List<Cell>(), symptoms_so_far = List<u8>()
   for night in 0..lines[0].size {
-    for job, line in lines { cells.push(Cell { job, night, symbol: line[night] }) }
+    for job, line in lines {
+      symbol = line[night]
+      symptom = symptoms_so_far.first_where(first => are_alike(first, symbol)) else symbol
+      symptoms_so_far.push_unique(symptom)
+      cells.push(Cell { job, night, symbol, symptom })
+    }
   }
 
   cells
@@ -31,11 +43,11 @@ fn may_reach(lines: [Text], failure: Cell, night: Int) -> Bool {
 
 // Whether two failures are directly known to be one fault.
 fn are_linked(lines: [Text], earlier: Cell, later: Cell) -> Bool {
-  if earlier.symbol != later.symbol { return false }
+  if earlier.symptom != later.symptom { return false }
   if later.night - earlier.night <= 1 { return true }
   if earlier.job == later.job and may_reach(lines, earlier, later.night) { return true }
 
-  cells_of(lines).filter(cell => cell.symbol == earlier.symbol).all(cell => {
+  cells_of(lines).filter(cell => cell.symptom == earlier.symptom).all(cell => {
     if cell.night == earlier.night { return may_reach(lines, cell, later.night - 1) }
     if cell.night == later.night { return may_reach(lines, cell, earlier.night + 1) }
     not earlier.night < cell.night < later.night
@@ -49,7 +61,7 @@ fn model_faults(lines: [Text]) -> List<List<Cell>> {
     earlier =
       failures[..later].find_where(cell => are_linked(lines, cell, failures[later])) else continue
     for at in earlier..=later {
-      if failures[at].symbol == failures[later].symbol { labels[at] = labels[earlier] }
+      if failures[at].symptom == failures[later].symptom { labels[at] = labels[earlier] }
     }
   }
 
@@ -156,7 +168,7 @@ fn model_entry(
     },
     stage: stage_name(first.symbol),
     recurrence_of: histories[..at]
-      .find_last_where(cells => cells[0].symbol == first.symbol)
+      .find_last_where(cells => cells[0].symptom == first.symptom)
       .map(previous => "F{previous + 1}"),
     possible: model_lifetime(night_count, history, night => {
       history.any(cell => may_reach(lines, cell, night))
@@ -202,36 +214,79 @@ test "a report agrees with the model for every short history of two jobs" {
   }
 }
 
-fn faults_from_csv(cells: [Cell]) -> List<Entry> {
+test "a report of similar errors agrees with the model" (sketch: SimilarSketch) {
+  check_against_model(sketch.lines())
+}
+
+fn csv_of(cells: [Cell]) -> Text {
   var text = "night,job,status,stage,message\n"
   for cell in cells {
     outcome: Text = match cell.symbol {
       '.' => "passed,,"
+      // If it counted, it would join x and z.
+      '-' if cell.job == 0 => "skipped,b,{message_of('y')}"
+      '!' if cell.job == 0 => "blocked,b,{message_of('y')}"
       '-' => "skipped,,"
       '!' => "blocked,c,no machine"
-      else => "failed,{Char(cell.symbol.lower_ascii())},{if cell.symbol == 'B' { "hung" } else { "died" }}"
+      else => "failed,{stage_name(cell.symbol)},{message_of(cell.symbol)}"
     }
 
     text.add("{date(cell.night)},job{cell.job},{outcome}\n")
   }
 
+  text
+}
+
+// The first `cut` rows go in one file, and the rest in another.
+fn faults_from_csv(cells: [Cell], cut: Int = 0) -> List<Entry> {
   stages = Stages.parse(stage_names)
   var results = Results()
-  results.add_csv(text, stages)
+  results.add_csv(csv_of(cells[..cut]), stages)
+  results.add_csv(csv_of(cells[cut..]), stages)
   Report.of(results.into_jobs(), stages, 80).faults
 }
 
-test "leaving out the skipped and blocked runs changes no fault" (sketch: Sketch) {
-  cells = cells_of(sketch.lines())
+fn check_without_skipped_runs(lines: [Text]) {
+  cells = cells_of(lines)
   expect faults_from_csv(cells.filter(cell => cell.symbol is not '-' | '!'))
     == faults_from_csv(cells)
 }
 
-test "the order of the rows changes no fault" (sketch: Sketch, seed: u64) {
-  cells = cells_of(sketch.lines())
+test "leaving out the skipped and blocked runs changes no fault" (sketch: Sketch) {
+  check_without_skipped_runs(sketch.lines())
+}
+
+test "leaving out the skipped and blocked runs changes no group of similar errors" (
+  sketch: SimilarSketch,
+) {
+  check_without_skipped_runs(sketch.lines())
+}
+
+fn check_shuffled(lines: [Text], seed: u64) {
+  cells = cells_of(lines)
   var shuffled = copy cells, rng = random.new(seed)
   rng.shuffle(edit shuffled)
-  expect faults_from_csv(shuffled) == faults_from_csv(cells)
+  expect faults_from_csv(shuffled, cut: rng.below(cells.size + 1)) == faults_from_csv(cells)
+}
+
+test "the order of the rows and files changes no fault" (sketch: Sketch, seed: u64) {
+  check_shuffled(sketch.lines(), seed)
+}
+
+test "the order of the rows changes no group of similar errors" (sketch: SimilarSketch, seed: u64) {
+  check_shuffled(sketch.lines(), seed)
+}
+
+test "the night and then the job's name decide which similar error is first, in any order of rows" {
+  // When y is first, both others join it. Otherwise the far end is a fault of its own.
+  (errors, fault_count) =
+    each(("yxz", 1), ("yzx", 1), ("xyz", 2), ("xzy", 2), ("zxy", 2), ("zyx", 2))
+  in_one_job: List<Text> = [errors]
+  on_one_night: List<Text> = errors.char_list().map(error => "{error}")
+  var cells = cells_of(each(in_one_job, on_one_night))
+  cells.swap(0, each(0..3))
+  cells.swap(1, each(1..3))
+  expect faults_from_csv(cells, cut: each(0..3)).size == fault_count
 }
 
 test "the first and last dates that can be written are ordinary nights" {
