@@ -2,7 +2,7 @@
 // new fault.
 import ./jobs { Job, Stage }
 import ./nights { Night }
-import ./sightings { Sighting, Slot, Spell, failed_runs, is_history, mentions }
+import ./sightings { Sighting, Slot, Spell, failed_runs, is_history, mentions, spells_are_apart }
 import ./symptoms { Similarity }
 
 // The history is in order of night and then of job.
@@ -24,6 +24,10 @@ pub fn find_all(jobs: [Job], similarity: Similarity) -> List<Fault> {
 
   claim every fault in result {
     every sighting in fault.history { sighting.is_true(jobs) }
+  }
+
+  claim every fault in result { spells_are_apart(fault.history) } by {
+    sightings.true_spells_are_apart(fault.history, jobs)
   }
 
   groups = symptoms.group(sightings.find_all(jobs), jobs, similarity)

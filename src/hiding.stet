@@ -2,7 +2,7 @@
 import ./faults { Fault }
 import ./jobs { Job, Stage }
 import ./nights { Night }
-import ./sightings { Sighting, Spell }
+import ./sightings { Sighting, Spell, are_in_order, spells_are_apart }
 
 // A failed run, with its fault's position in the list of faults.
 pub data Stop { job: Size, night: Night, stage: Stage, fault: Size }
@@ -17,19 +17,31 @@ spec fn Stop.is_true(self, faults: [Fault]) -> Bool {
   }
 }
 
+spec fn Stop.is_in_spell_of(self, seen: Sighting) -> Bool {
+  seen.job == @job and seen.is_in_spell(@night)
+}
+
 // Whether the fault may have been there, in that job on that night.
 spec fn Stop.is_during(self, fault: Fault) -> Bool {
-  any seen in fault.history { seen.job == @job and seen.is_in_spell(@night) }
+  any seen in fault.history { @is_in_spell_of(seen) }
+}
+
+// Whether that job showed the fault both before and after, with no clear night in between.
+spec fn Stop.is_amid(self, fault: Fault) -> Bool {
+  (any seen in fault.history { @is_in_spell_of(seen) and seen.night < @night })
+    and any seen in fault.history { @is_in_spell_of(seen) and @night < seen.night }
 }
 
 // Returns the covers of each fault.
 pub fn find_all(faults: [Fault]) -> List<List<Cover>> {
+  proved require every fault in faults { spells_are_apart(fault.history) }
   claim result.size == faults.size
   claim every hidden, covers in result {
     every cover in covers {
       cover.stop.fault != hidden
         and cover.stop.is_true(faults)
         and cover.stop.is_during(faults[hidden])
+        and cover.is_certain == cover.stop.is_amid(faults[hidden])
     }
   }
 
@@ -49,7 +61,8 @@ pub proof fn a_cover_is_in_no_later_stage(stop: Stop, hidden: Fault, faults: [Fa
 }
 
 fn covers_of(hidden: Size, fault: Fault, stops: [Stop]) -> List<Cover> {
-  proved require are_sorted(stops)
+  proved require are_sorted(stops), spells_are_apart(fault.history)
+  claim every cover in result { cover.is_certain == cover.stop.is_amid(fault) }
   claim every cover in result {
     cover.stop.fault != hidden and stops.has(cover.stop) and cover.stop.is_during(fault)
   }
@@ -103,7 +116,13 @@ fn stops_within(spell: Spell, stops: [Stop]) -> [Stop] {
 }
 
 fn covers_in_spell(hidden: Size, seen: [Sighting], stops: [Stop]) -> List<Cover> {
+  proved require are_in_order(seen)
   claim every cover in result { cover.stop.fault != hidden and stops.has(cover.stop) }
+  claim every cover in result {
+    cover.is_certain
+      == (seen.any(run => run.night < cover.stop.night)
+        and seen.any(run => cover.stop.night < run.night))
+  }
 
   (first, last) = (seen[0], seen[seen.size - 1])
   previous = stops.last_where(stop => stop.night < first.night)?.fault

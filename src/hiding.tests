@@ -35,3 +35,7 @@ test "an error in the same stage hides a fault" { expect listed(["bBb"]) == "1<2
 test "an error in the same stage is only a possible cover for its neighbors" {
   expect listed(["baB"]) == "1<2@1? 3<2@1?"
 }
+
+test "a cover isn't certain if a clear night separates it from one of the sightings" {
+  expect listed(["b.ab", "b--b"]) == "1<2@2?"
+}

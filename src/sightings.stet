@@ -73,6 +73,28 @@ pub spec fn is_history(found: [Sighting]) -> Bool {
   are_in_order(found) and every sighting in found { sighting.stage == found[0].stage }
 }
 
+// Each sighting is inside its own spell, and two spells of a job are the same or don't overlap.
+pub spec fn spells_are_apart(found: [Sighting]) -> Bool {
+  (every seen in found { seen.is_in_spell(seen.night) }) and every a in found {
+    every b in found {
+      a.job != b.job
+        or a.ends_before(b)
+        or b.ends_before(a)
+        or (a.clear_before == b.clear_before and a.clear_after == b.clear_after)
+    }
+  }
+}
+
+spec fn Sighting.ends_before(self, other: Sighting) -> Bool {
+  @clear_after is some(end) and other.clear_before is some(start) and end <= start
+}
+
+pub proof fn true_spells_are_apart(found: [Sighting], jobs: [Job]) {
+  require is_history(found), every seen in found { seen.is_true(jobs) }
+
+  claim spells_are_apart(found)
+}
+
 // Returns a sighting for each failed run, in order of night and then of job.
 pub fn find_all(jobs: [Job]) -> List<Sighting> {
   claim every sighting in result { sighting.is_true(jobs) }
