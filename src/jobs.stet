@@ -26,6 +26,13 @@ pub fn Job.add(edit self, take run: Run) -> Bool {
   true
 }
 
+// No name is repeated, so a name in the report means one job.
+pub spec fn are_in_name_order(jobs: [Job]) -> Bool {
+  every i in 0..jobs.size {
+    every j in 0..i { jobs[j].name < jobs[i].name }
+  }
+}
+
 // The spec's only kind of evidence. A skipped or blocked run is never this.
 pub spec fn is_evidence(run: Run, stage: Int) -> Bool {
   run.outcome is :passed or (run.outcome is :failed(later, _) and stage < later)

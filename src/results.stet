@@ -1,6 +1,6 @@
 // Reads the farm's results from CSV.
 import csv
-import ./jobs { Job, Outcome, Run }
+import ./jobs { Job, Outcome, Run, are_in_name_order }
 import ./nights
 import ./stages { Stages }
 
@@ -31,6 +31,7 @@ pub InvalidHeader is Shown {
 }
 
 pub type Results { by_name: Map<Text, Job> }
+  claim every name, job in @by_name { job.name == name }
 
 pub fn Results.new() -> Results { Results { by_name: Map() } }
 
@@ -45,7 +46,24 @@ pub fn Results.add_csv(edit self, text: Str, stages: Stages) {
   }
 }
 
+spec fn Results.has(self, name: Text, run: Run) -> Bool {
+  @by_name.get(name) is some(job) and job.runs.has(run)
+}
+
 fn Results.add_row(edit self, row: Row, stages: Stages) {
+  // A row that's accepted adds its own run, and neither adds nor loses any other.
+  claim if succeeds {
+    every job: Text {
+      every run: Run {
+        @has(job, run)
+          == ((old self).has(job, run)
+            or (job == row.job.trim()
+              and nights.parse(row.night.trim()) == run.night
+              and run.outcome == row.outcome(stages)))
+      }
+    }
+  }
+
   night = nights.parse(row.night.trim()) else fail Problem.bad_night
   name = row.job.trim()
   if name.is_empty() { fail Problem.no_job }
@@ -56,6 +74,13 @@ fn Results.add_row(edit self, row: Row, stages: Stages) {
 }
 
 fn Row.outcome(self, stages: Stages) -> Outcome {
+  // A row is only evidence if it says that it passed, or which stage it failed in.
+  claim if succeeds { (result is :passed) == (@status.trim() == "passed") }
+  claim if succeeds { (result is :failed(_, _)) == (@status.trim() == "failed") }
+  claim if succeeds and result is :failed(stage, message) {
+    stages.find(@stage.trim()) == stage and message == @message
+  }
+
   match @status.trim() {
     // "Passed at build" may mean that only the build passed, which would be no cure for a test.
     "passed" if not @stage.is_blank() => fail Problem.passed_with_stage
@@ -69,6 +94,9 @@ fn Row.outcome(self, stages: Stages) -> Outcome {
 
 // Returns the jobs in order of their names, so that the order of the rows is forgotten.
 pub fn Results.into_jobs(take self) -> List<Job> {
+  claim are_in_name_order(result)
+  claim is_permutation(result, (old @by_name).entry_list().map(entry => entry.value))
+
   var jobs = List<Job>()
   for _, job in take @by_name { jobs.push(job) }
   jobs.sort_by(job => job.name[..])

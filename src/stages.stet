@@ -2,6 +2,9 @@
 import ./jobs { Stage }
 
 pub type Stages { names: List<Text> }
+  claim every i in 0..@names.size {
+    every j in 0..i { @names[j] != @names[i] }
+  }
 
 pub table InvalidStages | message: LogLine {
   blank                 | "--stages has a blank name"
@@ -22,7 +25,11 @@ pub fn Stages.parse(list: Str) -> Stages {
 
 pub fn Stages.find(self, name: Str) -> Stage? { @names.find_where(known => known == name) }
 
-pub fn Stages.name(self, stage: Stage) -> Str { @names[stage] }
+pub fn Stages.name(self, stage: Stage) -> Str {
+  claim @find(result) == stage
+
+  @names[stage]
+}
 
 test "stages are numbered in the order that they're listed" {
   stages = Stages.parse("fetch, build ,unit tests")
