@@ -48,35 +48,53 @@ pub data FailedRun { night: Date, job: Text, message: Text }
 pub fn Report.of(jobs: [Job], stages: Stages, similarity: Similarity) -> Report {
   found = faults.find_all(jobs, similarity)
   covers = hiding.find_all(found)
-  var entries = List.filled_by(found.size, at => describe(at, found[at], covers[at], jobs, stages))
+  links = find_links(found, covers)
 
-  var latest_by_symptom = Map<Size, Size>()
+  var entries = List<Entry>()
   for at, fault in found {
-    entries[at].recurrence_of = latest_by_symptom.get(fault.symptom).map(fault_id)
-    latest_by_symptom[fault.symptom] = at
-    for hider in sorted_unique(covers[at].map(cover => cover.stop.fault)) {
-      entries[hider].hides.push(fault_id(at))
-    }
+    entries.push(describe(at, fault, covers[at], links[at], jobs, stages))
   }
 
   Report { jobs: jobs.size, runs: jobs.sum(job => job.runs.size), faults: entries }
 }
 
+// The other faults that an entry refers to, by their positions.
+data Links { recurrence_of: Size? = none, hides: List<Size> = [] }
+
+fn find_links(found: [Fault], covers: [List<Cover>]) -> List<Links> {
+  var links = List.filled(found.size, Links {}), latest_by_symptom = Map<Size, Size>()
+  for at, fault in found {
+    links[at].recurrence_of = latest_by_symptom.put(fault.symptom, at)
+    for hider in sorted_unique(covers[at].map(cover => cover.stop.fault)) {
+      links[hider].hides.push(at)
+    }
+  }
+
+  links
+}
+
 fn fault_id(position: Int) -> Text { "F{position + 1}" }
 
-fn describe(position: Int, fault: Fault, covers: [Cover], jobs: [Job], stages: Stages) -> Entry {
+fn describe(
+  position: Int,
+  fault: Fault,
+  covers: [Cover],
+  links: Links,
+  jobs: [Job],
+  stages: Stages,
+) -> Entry {
   uncleared = fault.history.filter(sighting => sighting.clear_after is none)
   Entry {
     id: fault_id(position),
     status: lifetimes.status(fault, covers.any(cover => cover.stop.night > fault.last_seen())),
     stage: stages.name(fault.stage()),
-    recurrence_of: none,
+    recurrence_of: links.recurrence_of.map(fault_id),
     possible: lifetime(fault, lifetimes.possible(fault)),
     likely: lifetime(fault, lifetimes.likely(fault)),
     jobs: job_names(fault.history.map(sighting => sighting.job), jobs),
     awaiting: job_names(uncleared.map(sighting => sighting.job), jobs),
     hidden_behind: hidings(fault, covers, jobs),
-    hides: [],
+    hides: links.hides.map(fault_id),
     history: fault.history.map(sighting => FailedRun {
       night: date(sighting.night),
       job: jobs[sighting.job].name,
