@@ -1,11 +1,14 @@
 // Gathers what's known of each fault, with names and dates in place of positions and day numbers.
+part report_rules, report_proofs
+
 import json { Json }
 import time { Date }
 import ./faults { Fault }
 import ./hiding { Cover }
-import ./jobs { Job }
+import ./jobs { Job, are_in_name_order }
 import ./lifetimes { Bounds, Status }
 import ./nights { date }
+import ./sightings { Sighting, Slot, failed_runs, mentions }
 import ./stages { Stages }
 import ./symptoms { Similarity }
 
@@ -46,13 +49,37 @@ pub data Hiding {
 pub data FailedRun { night: Date, job: Text, message: Text }
 
 pub fn Report.of(jobs: [Job], stages: Stages, similarity: Similarity) -> Report {
+  proved require are_in_name_order(jobs)
+
+  // Every failed run is listed exactly once, and nothing else is listed.
+  claim every job in jobs {
+    every night: Int {
+      times_listed(result.faults, job.name, night) == if job.failed_on(night) { 1 } else { 0 }
+    }
+  }
+
+  claim every entry in result.faults { entry.has_true_history(entry.stage_in(stages), jobs) }
+
   found = faults.find_all(jobs, similarity)
   covers = hiding.find_all(found)
   links = find_links(found, covers)
 
   var entries = List<Entry>()
   for at, fault in found {
+    invariant every slot: Slot {
+      if 0 <= slot.job < jobs.size {
+        times_listed(entries, jobs[slot.job].name, slot.night)
+          == found[..at].sum(each => mentions(each.history, slot))
+      }
+    }
+
     entries.push(describe(at, fault, covers[at], links[at], jobs, stages))
+  }
+
+  prove every job in 0..jobs.size {
+    every night: Int {
+      times_listed(entries, jobs[job].name, night) == failed_runs(jobs, Slot { job, night })
+    }
   }
 
   Report { jobs: jobs.size, runs: jobs.sum(job => job.runs.size), faults: entries }
@@ -83,6 +110,18 @@ fn describe(
   jobs: [Job],
   stages: Stages,
 ) -> Entry {
+  proved require are_in_name_order(jobs), every seen in fault.history { seen.is_true(jobs) }
+  claim result.stage_in(stages) == fault.stage()
+  claim shows_all(result.history, fault.history, jobs)
+  claim result.has_true_history(fault.stage(), jobs)
+  claim every slot: Slot {
+    if 0 <= slot.job < jobs.size {
+      times_in(result.history, jobs[slot.job].name, slot.night) == mentions(fault.history, slot)
+    }
+  } by {
+    names_keep_the_count(result.history, fault.history, jobs, slot)
+  }
+
   uncleared = fault.history.filter(sighting => sighting.clear_after is none)
   Entry {
     id: fault_id(position),
@@ -95,12 +134,18 @@ fn describe(
     awaiting: job_names(uncleared.map(sighting => sighting.job), jobs),
     hidden_behind: hidings(fault, covers, jobs),
     hides: links.hides.map(fault_id),
-    history: fault.history.map(sighting => FailedRun {
-      night: date(sighting.night),
-      job: jobs[sighting.job].name,
-      message: sighting.message,
-    }),
+    history: history_of(fault, jobs),
   }
+}
+
+fn history_of(fault: Fault, jobs: [Job]) -> List<FailedRun> {
+  claim shows_all(result, fault.history, jobs)
+
+  fault.history.map(sighting => FailedRun {
+    night: date(sighting.night),
+    job: jobs[sighting.job].name,
+    message: sighting.message,
+  })
 }
 
 fn lifetime(fault: Fault, bounds: Bounds) -> Lifetime {
