@@ -56,6 +56,25 @@ pub fn likely(fault: Fault) -> Bounds {
     }
   }
 
+  claim if result.clear_before is not none {
+    any seen in fault.history {
+      seen.night == fault.first_seen() and seen.clear_before == result.clear_before
+    }
+  }
+
+  // None of its first jobs was clear any later before it, and none of its last any sooner after.
+  claim every seen in fault.history {
+    if seen.night == fault.first_seen() and seen.clear_before is some(clear) {
+      result.clear_before is some(limit) and clear <= limit
+    }
+  }
+
+  claim every seen in fault.history {
+    if seen.night == fault.last_seen() and seen.clear_after is some(clear) {
+      result.clear_after is some(limit) and limit <= clear
+    }
+  }
+
   first = fault.history.filter(sighting => sighting.night == fault.first_seen())
   last = fault.history.filter(sighting => sighting.night == fault.last_seen())
   Bounds {

@@ -5,7 +5,7 @@ import json { Json }
 import time { Date }
 import ./faults { Fault }
 import ./hiding { Cover }
-import ./jobs { Job, are_in_name_order }
+import ./jobs { Job, are_in_name_order, is_evidence }
 import ./lifetimes { Bounds, Status }
 import ./nights { date }
 import ./sightings { Sighting, Slot, failed_runs, mentions }
@@ -59,6 +59,15 @@ pub fn Report.of(jobs: [Job], stages: Stages, similarity: Similarity) -> Report 
   }
 
   claim every entry in result.faults { entry.has_true_history(entry.stage_in(stages), jobs) }
+
+  // An entry's nights, status and jobs are exactly those that the runs of its jobs call for.
+  claim every entry in result.faults {
+    stage = entry.stage_in(stages)
+    entry.has_true_possible_nights(stage, jobs)
+      and entry.has_true_likely_nights(stage, jobs)
+      and entry.has_true_status(stage, jobs)
+      and entry.has_true_jobs(stage, jobs)
+  }
 
   found = faults.find_all(jobs, similarity)
   covers = hiding.find_all(found)
@@ -122,10 +131,16 @@ fn describe(
     names_keep_the_count(result.history, fault.history, jobs, slot)
   }
 
+  claim result.has_true_possible_nights(fault.stage(), jobs)
+  claim result.has_true_likely_nights(fault.stage(), jobs)
+  claim result.has_true_status(fault.stage(), jobs)
+  claim result.has_true_jobs(fault.stage(), jobs)
+
+  is_hidden_since = covers.any(cover => cover.stop.night > fault.last_seen())
   uncleared = fault.history.filter(sighting => sighting.clear_after is none)
-  Entry {
+  entry = Entry {
     id: fault_id(position),
-    status: lifetimes.status(fault, covers.any(cover => cover.stop.night > fault.last_seen())),
+    status: lifetimes.status(fault, is_hidden_since),
     stage: stages.name(fault.stage()),
     recurrence_of: links.recurrence_of.map(fault_id),
     possible: lifetime(fault, lifetimes.possible(fault)),
@@ -136,6 +151,18 @@ fn describe(
     hides: links.hides.map(fault_id),
     history: history_of(fault, jobs),
   }
+
+  prove every i in 0..entry.history.size {
+    entry.history[i].agrees_with(fault.history[i], jobs)
+  } by {
+    a_true_sighting_agrees(entry.history[i], fault.history[i], jobs)
+  }
+
+  proof possible_nights_are_true(entry, fault, jobs)
+  proof likely_nights_are_true(entry, fault, jobs)
+  proof the_status_is_true(entry, fault, is_hidden_since, jobs)
+  proof the_jobs_are_true(entry, fault, jobs)
+  entry
 }
 
 fn history_of(fault: Fault, jobs: [Job]) -> List<FailedRun> {
@@ -149,6 +176,17 @@ fn history_of(fault: Fault, jobs: [Job]) -> List<FailedRun> {
 }
 
 fn lifetime(fault: Fault, bounds: Bounds) -> Lifetime {
+  claim every night: Int {
+    result.first_night.has(night)
+      == (night <= fault.first_seen()
+        and not (bounds.clear_before is some(clear) and night <= clear))
+  }
+
+  claim every night: Int {
+    result.last_night.has(night)
+      == (night >= fault.last_seen() and not (bounds.clear_after is some(clear) and clear <= night))
+  }
+
   Lifetime {
     first_night: Window {
       earliest: bounds.clear_before.map(night => date(night + 1)),
@@ -174,10 +212,17 @@ fn hidings(fault: Fault, covers: [Cover], jobs: [Job]) -> List<Hiding> {
 }
 
 fn job_names(positions: [Size], jobs: [Job]) -> List<Text> {
+  claim every name: Text {
+    result.has(name) == any position in positions { is_named(position, name, jobs) }
+  }
+
   sorted_unique(positions).map(position => jobs[position].name)
 }
 
 fn sorted_unique<T: Ordered + Equal + Copy>(items: [T]) -> List<T> {
+  claim every item in items { result.has(item) }
+  claim every item in result { items.has(item) }
+
   var sorted = items.sorted()
   sorted.dedup()
   sorted

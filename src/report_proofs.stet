@@ -21,3 +21,61 @@ proof fn names_keep_the_count(history: [FailedRun], sighted: [Sighting], jobs: [
     names_keep_the_count(history[..history.size - 1], sighted[..history.size - 1], jobs, slot)
   }
 }
+
+// What the jobs' runs say of the listed run is what its sighting's clear nights say.
+spec fn FailedRun.agrees_with(self, seen: Sighting, jobs: [Job]) -> Bool {
+  seen.is_in_spell(seen.night)
+    and @is_cured(seen.stage, jobs) == (seen.clear_after is not none)
+    and every night: Int { @reaches(night, seen.stage, jobs) == seen.is_in_spell(night) }
+}
+
+proof fn a_true_sighting_agrees(listed: FailedRun, seen: Sighting, jobs: [Job]) {
+  require are_in_name_order(jobs), seen.is_true(jobs), listed.shows(seen, jobs)
+
+  claim listed.agrees_with(seen, jobs)
+
+  prove every position, job in jobs {
+    if job.name == listed.job { position == seen.job }
+  }
+}
+
+spec fn Entry.shows(self, fault: Fault, jobs: [Job]) -> Bool {
+  shows_all(@history, fault.history, jobs)
+    and every i in 0..@history.size { @history[i].agrees_with(fault.history[i], jobs) }
+}
+
+proof fn possible_nights_are_true(entry: Entry, fault: Fault, jobs: [Job]) {
+  require entry.shows(fault, jobs), entry.possible == lifetime(fault, lifetimes.possible(fault))
+
+  claim entry.has_true_possible_nights(fault.stage(), jobs)
+}
+
+proof fn likely_nights_are_true(entry: Entry, fault: Fault, jobs: [Job]) {
+  require entry.shows(fault, jobs), entry.likely == lifetime(fault, lifetimes.likely(fault))
+
+  claim entry.has_true_likely_nights(fault.stage(), jobs)
+}
+
+proof fn the_status_is_true(entry: Entry, fault: Fault, is_hidden_since: Bool, jobs: [Job]) {
+  require entry.shows(fault, jobs), entry.status == lifetimes.status(fault, is_hidden_since)
+
+  claim entry.has_true_status(fault.stage(), jobs)
+}
+
+proof fn the_jobs_are_true(entry: Entry, fault: Fault, jobs: [Job]) {
+  require entry.shows(fault, jobs)
+  require every name: Text {
+    entry.jobs.has(name) == any seen in fault.history { is_named(seen.job, name, jobs) }
+  }
+
+  require every name: Text {
+    entry.awaiting.has(name)
+      == any seen in fault.history { is_named(seen.job, name, jobs) and seen.clear_after is none }
+  }
+
+  claim entry.has_true_jobs(fault.stage(), jobs)
+}
+
+spec fn is_named(position: Int, name: Str, jobs: [Job]) -> Bool {
+  0 <= position < jobs.size and jobs[position].name == name
+}

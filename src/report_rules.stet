@@ -33,3 +33,81 @@ spec fn Entry.has_true_history(self, stage: Int, jobs: [Job]) -> Bool {
       every j in 0..i { @history[j].day() <= @history[i].day() }
     }
 }
+
+spec fn Entry.first_seen(self) -> Int {
+  if @history.first() is some(listed) { listed.day() } else { 0 }
+}
+
+spec fn Entry.last_seen(self) -> Int {
+  if @history.last() is some(listed) { listed.day() } else { 0 }
+}
+
+// Whether its job never got past the stage from then until that night, in either direction.
+spec fn FailedRun.reaches(self, night: Int, stage: Int, jobs: [Job]) -> Bool {
+  opaque
+  not any job in jobs {
+    job.name == @job and any run in job.runs {
+      is_evidence(run, stage) and (night <= run.night < @day() or @day() < run.night <= night)
+    }
+  }
+}
+
+spec fn Window.has(self, night: Int) -> Bool {
+  not (@earliest is some(earliest) and night < time.epoch_day(earliest))
+    and not (@latest is some(latest) and time.epoch_day(latest) < night)
+}
+
+// A night is possible just when one of the failed runs reaches it.
+spec fn Entry.has_true_possible_nights(self, stage: Int, jobs: [Job]) -> Bool {
+  opaque
+  every night: Int {
+    is_reached = any listed in @history { listed.reaches(night, stage, jobs) }
+    @possible.first_night.has(night) == (night <= @first_seen() and is_reached)
+      and @possible.last_night.has(night) == (night >= @last_seen() and is_reached)
+  }
+}
+
+// A night is likely just when all of the first failed runs reach it, or all of the last.
+spec fn Entry.has_true_likely_nights(self, stage: Int, jobs: [Job]) -> Bool {
+  opaque
+  every night: Int {
+    @likely.first_night.has(night)
+        == (night <= @first_seen() and @all_reach(@first_seen(), night, stage, jobs))
+      and @likely.last_night.has(night)
+        == (night >= @last_seen() and @all_reach(@last_seen(), night, stage, jobs))
+  }
+}
+
+spec fn Entry.all_reach(self, from: Int, night: Int, stage: Int, jobs: [Job]) -> Bool {
+  every listed in @history { listed.day() != from or listed.reaches(night, stage, jobs) }
+}
+
+// Whether its job has got past the stage since.
+spec fn FailedRun.is_cured(self, stage: Int, jobs: [Job]) -> Bool {
+  opaque
+  any job in jobs {
+    job.name == @job and any run in job.runs { run.night > @day() and is_evidence(run, stage) }
+  }
+}
+
+spec fn Entry.has_true_status(self, stage: Int, jobs: [Job]) -> Bool {
+  opaque
+  if every listed in @history { listed.is_cured(stage, jobs) } {
+    @status == :fixed
+  } else if any listed in @history {
+    listed.day() == @last_seen() and listed.is_cured(stage, jobs)
+  } {
+    @status == :probably_fixed
+  } else {
+    @status is :hidden | :open
+  }
+}
+
+spec fn Entry.has_true_jobs(self, stage: Int, jobs: [Job]) -> Bool {
+  opaque
+  every name: Text {
+    @jobs.has(name) == (any listed in @history { listed.job == name })
+      and @awaiting.has(name)
+        == any listed in @history { listed.job == name and not listed.is_cured(stage, jobs) }
+  }
+}
