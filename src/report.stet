@@ -109,7 +109,11 @@ fn find_links(found: [Fault], covers: [List<Cover>]) -> List<Links> {
   links
 }
 
-fn fault_id(position: Int) -> Text { "F{position + 1}" }
+fn fault_id(position: Int) -> Text {
+  claim is_id_of(result, position)
+
+  "F{position + 1}"
+}
 
 fn describe(
   position: Int,
@@ -137,7 +141,6 @@ fn describe(
   claim result.has_true_jobs(fault.stage(), jobs)
 
   is_hidden_since = covers.any(cover => cover.stop.night > fault.last_seen())
-  uncleared = fault.history.filter(sighting => sighting.clear_after is none)
   entry = Entry {
     id: fault_id(position),
     status: lifetimes.status(fault, is_hidden_since),
@@ -146,7 +149,7 @@ fn describe(
     possible: lifetime(fault, lifetimes.possible(fault)),
     likely: lifetime(fault, lifetimes.likely(fault)),
     jobs: job_names(fault.history.map(sighting => sighting.job), jobs),
-    awaiting: job_names(uncleared.map(sighting => sighting.job), jobs),
+    awaiting: awaited_jobs(fault, jobs),
     hidden_behind: hidings(fault, covers, jobs),
     hides: links.hides.map(fault_id),
     history: history_of(fault, jobs),
@@ -160,9 +163,20 @@ fn describe(
 
   proof possible_nights_are_true(entry, fault, jobs)
   proof likely_nights_are_true(entry, fault, jobs)
+  proof hidings_keep_the_nights(entry, covers, fault, jobs)
   proof the_status_is_true(entry, fault, is_hidden_since, jobs)
   proof the_jobs_are_true(entry, fault, jobs)
   entry
+}
+
+fn awaited_jobs(fault: Fault, jobs: [Job]) -> List<Text> {
+  claim every name: Text {
+    result.has(name)
+      == any seen in fault.history { is_named(seen.job, name, jobs) and seen.clear_after is none }
+  }
+
+  uncleared = fault.history.filter(sighting => sighting.clear_after is none)
+  job_names(uncleared.map(sighting => sighting.job), jobs)
 }
 
 fn history_of(fault: Fault, jobs: [Job]) -> List<FailedRun> {
@@ -200,15 +214,50 @@ fn lifetime(fault: Fault, bounds: Bounds) -> Lifetime {
 }
 
 fn hidings(fault: Fault, covers: [Cover], jobs: [Job]) -> List<Hiding> {
+  claim lists_covers(result, covers, fault.stage(), jobs)
+
   in_order = covers.sorted_by(cover => (cover.stop.night, cover.stop.fault, not cover.is_certain))
   groups = in_order.group_by(cover => (cover.stop.fault, cover.is_certain))
-  groups.map(((hider, is_certain), group) => Hiding {
-    fault: fault_id(hider),
-    is_certain,
-    is_same_stage: group[0].stop.stage == fault.stage(),
+  prove every cover in covers {
+    groups.get((cover.stop.fault, cover.is_certain)) is some(group) and group.has(cover)
+  }
+
+  prove every key, group in groups {
+    not group.is_empty() and every cover in group {
+      covers.has(cover) and key == (cover.stop.fault, cover.is_certain)
+    }
+  }
+
+  var all_listed = List<Hiding>()
+  for _, group in groups {
+    invariant every listed in all_listed { listed.comes_from(covers, fault.stage(), jobs) }
+    invariant every cover in covers {
+      _rest.has((cover.stop.fault, cover.is_certain))
+        or any listed in all_listed { listed.includes(cover, jobs) }
+    }
+
+    all_listed.push(merged(group, fault, jobs))
+  }
+
+  all_listed
+}
+
+fn merged(group: [Cover], fault: Fault, jobs: [Job]) -> Hiding {
+  proved require every cover in group {
+    cover.stop.fault == group[0].stop.fault and cover.is_certain == group[0].is_certain
+  }
+
+  claim every cover in group { result.includes(cover, jobs) }
+  claim result.comes_from(group, fault.stage(), jobs)
+
+  first = group[0]
+  Hiding {
+    fault: fault_id(first.stop.fault),
+    is_certain: first.is_certain,
+    is_same_stage: first.stop.stage == fault.stage(),
     nights: sorted_unique(group.map(cover => cover.stop.night)).map(date),
     jobs: job_names(group.map(cover => cover.stop.job), jobs),
-  })
+  }
 }
 
 fn job_names(positions: [Size], jobs: [Job]) -> List<Text> {

@@ -58,6 +58,7 @@ proof fn likely_nights_are_true(entry: Entry, fault: Fault, jobs: [Job]) {
 
 proof fn the_status_is_true(entry: Entry, fault: Fault, is_hidden_since: Bool, jobs: [Job]) {
   require entry.shows(fault, jobs), entry.status == lifetimes.status(fault, is_hidden_since)
+  require is_hidden_since == entry.is_hidden_after(fault.last_seen())
 
   claim entry.has_true_status(fault.stage(), jobs)
 }
@@ -78,4 +79,51 @@ proof fn the_jobs_are_true(entry: Entry, fault: Fault, jobs: [Job]) {
 
 spec fn is_named(position: Int, name: Str, jobs: [Job]) -> Bool {
   0 <= position < jobs.size and jobs[position].name == name
+}
+
+spec fn is_id_of(id: Str, position: Int) -> Bool {
+  opaque
+  id.size > 0
+    and id[0] == 'F'
+    and parsed_int(id.bytes[1..]) is some(number)
+    and number == position + 1
+}
+
+spec fn Hiding.includes(self, cover: Cover, jobs: [Job]) -> Bool {
+  is_id_of(@fault, cover.stop.fault)
+    and @is_certain == cover.is_certain
+    and @has_night(cover.stop.night)
+    and any name in @jobs { is_named(cover.stop.job, name, jobs) }
+}
+
+// All that it says is said by one of the covers.
+spec fn Hiding.comes_from(self, covers: [Cover], stage: Int, jobs: [Job]) -> Bool {
+  (any cover in covers {
+    @includes(cover, jobs) and @is_same_stage == (cover.stop.stage == stage)
+  })
+    and (every night in @nights {
+      any cover in covers {
+        @includes(cover, jobs) and cover.stop.night == time.epoch_day(night)
+      }
+    })
+    and every name in @jobs {
+      any cover in covers {
+        @includes(cover, jobs) and is_named(cover.stop.job, name, jobs)
+      }
+    }
+}
+
+spec fn lists_covers(all_listed: [Hiding], covers: [Cover], stage: Int, jobs: [Job]) -> Bool {
+  opaque
+  (every listed in all_listed { listed.comes_from(covers, stage, jobs) })
+    and every cover in covers {
+      any listed in all_listed { listed.includes(cover, jobs) }
+    }
+}
+
+proof fn hidings_keep_the_nights(entry: Entry, covers: [Cover], fault: Fault, jobs: [Job]) {
+  require lists_covers(entry.hidden_behind, covers, fault.stage(), jobs)
+
+  claim entry.is_hidden_after(fault.last_seen())
+    == any cover in covers { cover.stop.night > fault.last_seen() }
 }

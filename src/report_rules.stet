@@ -90,6 +90,12 @@ spec fn FailedRun.is_cured(self, stage: Int, jobs: [Job]) -> Bool {
   }
 }
 
+spec fn Entry.is_hidden_after(self, night: Int) -> Bool {
+  any listed in @hidden_behind {
+    any later in listed.nights { time.epoch_day(later) > night }
+  }
+}
+
 spec fn Entry.has_true_status(self, stage: Int, jobs: [Job]) -> Bool {
   opaque
   if every listed in @history { listed.is_cured(stage, jobs) } {
@@ -98,8 +104,10 @@ spec fn Entry.has_true_status(self, stage: Int, jobs: [Job]) -> Bool {
     listed.day() == @last_seen() and listed.is_cured(stage, jobs)
   } {
     @status == :probably_fixed
+  } else if @is_hidden_after(@last_seen()) {
+    @status == :hidden
   } else {
-    @status is :hidden | :open
+    @status == :open
   }
 }
 
@@ -110,4 +118,8 @@ spec fn Entry.has_true_jobs(self, stage: Int, jobs: [Job]) -> Bool {
       and @awaiting.has(name)
         == any listed in @history { listed.job == name and not listed.is_cured(stage, jobs) }
   }
+}
+
+spec fn Hiding.has_night(self, night: Int) -> Bool {
+  any listed in @nights { time.epoch_day(listed) == night }
 }
