@@ -15,31 +15,39 @@ pub fn Stop.of(run: Sighting, fault: Size) -> Stop {
 // one both before and after. Otherwise this one may not have been there.
 pub data Cover { stop: Stop, is_certain: Bool }
 
-spec fn Stop.is_true(self, faults: [Fault]) -> Bool {
+pub spec fn Stop.is_true(self, faults: [Fault]) -> Bool {
   @fault < faults.size and any run in faults[@fault].history {
     run.job == @job and run.night == @night and run.stage == @stage
   }
 }
 
-spec fn Stop.is_in(self, spell: Spell) -> Bool {
+pub spec fn Stop.is_in(self, spell: Spell) -> Bool {
   @job == spell.job
     and not (spell.clear_before is some(before) and @night <= before)
     and not (spell.clear_after is some(after) and after <= @night)
 }
 
 // Whether the fault may have been there, in that job on that night.
-spec fn Stop.is_during(self, fault: Fault) -> Bool {
+pub spec fn Stop.is_during(self, fault: Fault) -> Bool {
   any seen in fault.history { @is_in(seen.spell()) }
 }
 
 // Whether that job showed the fault both before and after, with no clear night in between.
-spec fn Stop.is_amid(self, fault: Fault) -> Bool {
+pub spec fn Stop.is_amid(self, fault: Fault) -> Bool {
   (any seen in fault.history { @is_in(seen.spell()) and seen.night < @night })
     and any seen in fault.history { @is_in(seen.spell()) and @night < seen.night }
 }
 
+pub spec fn Cover.is_true(self, hidden: Size, faults: [Fault]) -> Bool {
+  hidden < faults.size
+    and @stop.fault != hidden
+    and @stop.is_true(faults)
+    and @stop.is_during(faults[hidden])
+    and @is_certain == @stop.is_amid(faults[hidden])
+}
+
 // Whether only this run's fault stopped its job from then until that night, in either direction.
-spec fn Stop.is_nearest_to(self, night: Int, faults: [Fault]) -> Bool {
+pub spec fn Stop.is_nearest_to(self, night: Int, faults: [Fault]) -> Bool {
   @night != night and every position, fault in faults {
     every run in fault.history {
       if run.job == @job and (@night <= run.night < night or night < run.night <= @night) {
@@ -50,7 +58,7 @@ spec fn Stop.is_nearest_to(self, night: Int, faults: [Fault]) -> Bool {
 }
 
 // Whether the run has to be listed as a cover of that fault.
-spec fn Stop.hides(self, hidden: Size, faults: [Fault]) -> Bool {
+pub spec fn Stop.hides(self, hidden: Size, faults: [Fault]) -> Bool {
   hidden < faults.size
     and @fault != hidden
     and @is_true(faults)
@@ -65,12 +73,7 @@ pub fn find_all(faults: [Fault]) -> List<List<Cover>> {
   proved require every fault in faults { spells_are_apart(fault.history) }
   claim result.size == faults.size
   claim every hidden, covers in result {
-    every cover in covers {
-      cover.stop.fault != hidden
-        and cover.stop.is_true(faults)
-        and cover.stop.is_during(faults[hidden])
-        and cover.is_certain == cover.stop.is_amid(faults[hidden])
-    }
+    every cover in covers { cover.is_true(hidden, faults) }
   }
 
   // No cover is missed.
@@ -107,7 +110,7 @@ pub proof fn a_cover_is_in_no_later_stage(stop: Stop, hidden: Fault, faults: [Fa
   claim stop.stage <= hidden.stage()
 }
 
-spec fn is_listed(stop: Stop, covers: [Cover]) -> Bool {
+pub spec fn is_listed(stop: Stop, covers: [Cover]) -> Bool {
   any cover in covers { cover.stop == stop }
 }
 

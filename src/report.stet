@@ -4,7 +4,7 @@ part report_rules, report_proofs
 import json { Json }
 import time { Date }
 import ./faults { Fault }
-import ./hiding { Cover }
+import ./hiding { Cover, Stop }
 import ./jobs { Job, are_in_name_order, is_evidence }
 import ./lifetimes { Bounds, Status }
 import ./nights { date }
@@ -69,6 +69,21 @@ pub fn Report.of(jobs: [Job], stages: Stages, similarity: Similarity) -> Report 
       and entry.has_true_jobs(stage, jobs)
   }
 
+  claim every at, entry in result.faults { is_id_of(entry.id, at) }
+
+  // Every hiding is real, and none is missed.
+  claim every entry in result.faults {
+    every listed in entry.hidden_behind {
+      any hider in result.faults { listed.is_true(hider, entry, jobs, stages) }
+    }
+  }
+
+  claim every entry in result.faults {
+    every hider in result.faults {
+      hider.id == entry.id or entry.misses_no_hiding_by(hider, result.faults, jobs, stages)
+    }
+  }
+
   found = faults.find_all(jobs, similarity)
   covers = hiding.find_all(found)
   links = find_links(found, covers)
@@ -82,6 +97,11 @@ pub fn Report.of(jobs: [Job], stages: Stages, similarity: Similarity) -> Report 
       }
     }
 
+    invariant show_faults(entries, found[..at], jobs, stages)
+    invariant every i in 0..at {
+      lists_covers(entries[i].hidden_behind, covers[i], found[i].stage(), jobs)
+    }
+
     entries.push(describe(at, fault, covers[at], links[at], jobs, stages))
   }
 
@@ -89,6 +109,30 @@ pub fn Report.of(jobs: [Job], stages: Stages, similarity: Similarity) -> Report 
     every night: Int {
       times_listed(entries, jobs[job].name, night) == failed_runs(jobs, Slot { job, night })
     }
+  }
+
+  prove every hidden in 0..found.size {
+    every cover in covers[hidden] { cover.stop.stage <= found[hidden].stage() }
+  } by {
+    hiding.a_cover_is_in_no_later_stage(cover.stop, found[hidden], found, jobs)
+  }
+
+  prove every hidden, entry in entries {
+    every listed in entry.hidden_behind {
+      any hider in entries { listed.is_true(hider, entry, jobs, stages) }
+    }
+  } by {
+    a_hiding_is_true(listed, hidden, covers[hidden], entries, found, jobs, stages)
+  }
+
+  prove every hidden in 0..found.size {
+    every hider in 0..found.size {
+      if hider != hidden {
+        entries[hidden].misses_no_hiding_by(entries[hider], entries, jobs, stages)
+      }
+    }
+  } by {
+    no_hiding_is_missed(hider, hidden, covers[hidden], entries, found, jobs, stages)
   }
 
   Report { jobs: jobs.size, runs: jobs.sum(job => job.runs.size), faults: entries }
@@ -125,7 +169,8 @@ fn describe(
 ) -> Entry {
   proved require are_in_name_order(jobs), every seen in fault.history { seen.is_true(jobs) }
   claim result.stage_in(stages) == fault.stage()
-  claim shows_all(result.history, fault.history, jobs)
+  claim is_id_of(result.id, position) and result.shows(fault, jobs)
+  claim lists_covers(result.hidden_behind, covers, fault.stage(), jobs)
   claim result.has_true_history(fault.stage(), jobs)
   claim every slot: Slot {
     if 0 <= slot.job < jobs.size {

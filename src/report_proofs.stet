@@ -81,12 +81,16 @@ spec fn is_named(position: Int, name: Str, jobs: [Job]) -> Bool {
   0 <= position < jobs.size and jobs[position].name == name
 }
 
-spec fn is_id_of(id: Str, position: Int) -> Bool {
-  opaque
-  id.size > 0
-    and id[0] == 'F'
-    and parsed_int(id.bytes[1..]) is some(number)
-    and number == position + 1
+proof fn ids_are_distinct() {
+  claim every id: Text {
+    every a: Size {
+      every b: Size {
+        if is_id_of(id, a) and is_id_of(id, b) { a == b }
+      }
+    }
+  } by {
+    distinct_ints_print_differently(a + 1, b + 1)
+  }
 }
 
 spec fn Hiding.includes(self, cover: Cover, jobs: [Job]) -> Bool {
@@ -126,4 +130,140 @@ proof fn hidings_keep_the_nights(entry: Entry, covers: [Cover], fault: Fault, jo
 
   claim entry.is_hidden_after(fault.last_seen())
     == any cover in covers { cover.stop.night > fault.last_seen() }
+}
+
+// Each entry has the id, the stage and the history of the fault in its position.
+spec fn show_faults(entries: [Entry], found: [Fault], jobs: [Job], stages: Stages) -> Bool {
+  entries.size == found.size and every at in 0..found.size {
+    is_id_of(entries[at].id, at)
+      and entries[at].stage_in(stages) == found[at].stage()
+      and entries[at].shows(found[at], jobs)
+  }
+}
+
+proof fn a_stop_agrees(run: FailedRun, stop: Stop, hidden: Entry, fault: Fault, jobs: [Job]) {
+  require are_in_name_order(jobs), hidden.shows(fault, jobs)
+  require is_named(stop.job, run.job, jobs), run.day() == stop.night
+
+  claim every at in 0..fault.history.size {
+    run.may_hide(hidden.history[at], fault.stage(), jobs) == stop.is_in(fault.history[at].spell())
+  }
+
+  claim run.is_amid(hidden, fault.stage(), jobs) == stop.is_amid(fault)
+}
+
+proof fn a_cover_is_rightly_listed(
+  listed: Hiding,
+  cover: Cover,
+  run: FailedRun,
+  hidden: Entry,
+  fault: Fault,
+  jobs: [Job],
+) {
+  require are_in_name_order(jobs), hidden.shows(fault, jobs), listed.includes(cover, jobs)
+  require is_named(cover.stop.job, run.job, jobs), run.day() == cover.stop.night
+  require cover.stop.is_during(fault), cover.is_certain == cover.stop.is_amid(fault)
+
+  claim listed.rightly_lists(run, hidden, fault.stage(), jobs)
+
+  a_stop_agrees(run, cover.stop, hidden, fault, jobs)
+}
+
+proof fn a_hiding_is_true(
+  listed: Hiding,
+  hidden: Size,
+  covers: [Cover],
+  entries: [Entry],
+  found: [Fault],
+  jobs: [Job],
+  stages: Stages,
+) {
+  require are_in_name_order(jobs), show_faults(entries, found, jobs, stages), hidden < found.size
+  require listed.comes_from(covers, found[hidden].stage(), jobs)
+  require every cover in covers {
+    cover.is_true(hidden, found) and cover.stop.stage <= found[hidden].stage()
+  }
+
+  claim any hider in entries { listed.is_true(hider, entries[hidden], jobs, stages) }
+
+  stage = found[hidden].stage()
+  first = covers.first_where(
+    cover => listed.includes(cover, jobs) and listed.is_same_stage == (cover.stop.stage == stage)
+  ) else return
+  hider = first.stop.fault
+  ids_are_distinct()
+  prove every cover in covers {
+    if listed.includes(cover, jobs) {
+      any run in entries[hider].history {
+        is_named(cover.stop.job, run.job, jobs)
+          and run.day() == cover.stop.night
+          and listed.rightly_lists(run, entries[hidden], stage, jobs)
+      }
+    }
+  } by {
+    prove cover.stop.fault == hider
+    if found[hider].history.find_where(
+      seen => seen.job == cover.stop.job and seen.night == cover.stop.night
+    ) is some(at) {
+      a_cover_is_rightly_listed(
+        listed,
+        cover,
+        entries[hider].history[at],
+        entries[hidden],
+        found[hidden],
+        jobs,
+      )
+    }
+  }
+
+  prove listed.fault == entries[hider].id and listed.fault != entries[hidden].id
+  prove listed.is_true(entries[hider], entries[hidden], jobs, stages)
+}
+
+proof fn no_hiding_is_missed(
+  hider: Size,
+  hidden: Size,
+  covers: [Cover],
+  entries: [Entry],
+  found: [Fault],
+  jobs: [Job],
+  stages: Stages,
+) {
+  require are_in_name_order(jobs), show_faults(entries, found, jobs, stages)
+  require hidden < found.size, hider < found.size, hider != hidden
+  require lists_covers(entries[hidden].hidden_behind, covers, found[hidden].stage(), jobs)
+  require every cover in covers { cover.is_true(hidden, found) }
+  require every stop: Stop {
+    if stop.hides(hidden, found) { hiding.is_listed(stop, covers) }
+  }
+
+  claim entries[hidden].misses_no_hiding_by(entries[hider], entries, jobs, stages)
+
+  (entry, stage) = (entries[hidden], found[hidden].stage())
+  prove every at, run in entries[hider].history {
+    every seen in entry.history {
+      if run.may_hide(seen, stage, jobs)
+          and (found[hider].stage() < stage
+            or run.is_amid(entry, stage, jobs)
+            or run.is_nearest_to(seen.day(), entries[hider], entries)) {
+        any listed in entry.hidden_behind {
+          listed.fault == entries[hider].id and listed.rightly_lists(run, entry, stage, jobs)
+        }
+      }
+    }
+  } by {
+    stop = Stop.of(found[hider].history[at], hider)
+    a_stop_agrees(run, stop, entry, found[hidden], jobs)
+    prove if run.is_nearest_to(seen.day(), entries[hider], entries) {
+      stop.is_nearest_to(seen.day(), found)
+    } by {
+      ids_are_distinct()
+    }
+
+    prove stop.hides(hidden, found)
+    if covers.first_where(each => each.stop == stop) is some(cover)
+        and entry.hidden_behind.first_where(each => each.includes(cover, jobs)) is some(listed) {
+      a_cover_is_rightly_listed(listed, cover, run, entry, found[hidden], jobs)
+    }
+  }
 }

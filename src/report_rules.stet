@@ -123,3 +123,91 @@ spec fn Entry.has_true_jobs(self, stage: Int, jobs: [Job]) -> Bool {
 spec fn Hiding.has_night(self, night: Int) -> Bool {
   any listed in @nights { time.epoch_day(listed) == night }
 }
+
+spec fn is_id_of(id: Str, position: Int) -> Bool {
+  opaque
+  id.bytes == ['F'] + signed_decimal(position + 1)
+}
+
+// Whether the error in `seen` may have been there when this run failed.
+spec fn FailedRun.may_hide(self, seen: FailedRun, stage: Int, jobs: [Job]) -> Bool {
+  @job == seen.job and seen.reaches(@day(), stage, jobs)
+}
+
+// Whether its job showed that fault before and after, and never got past its stage in between.
+spec fn FailedRun.is_amid(self, hidden: Entry, stage: Int, jobs: [Job]) -> Bool {
+  (any seen in hidden.history { @may_hide(seen, stage, jobs) and seen.day() < @day() })
+    and any seen in hidden.history { @may_hide(seen, stage, jobs) and @day() < seen.day() }
+}
+
+// It has the run's night and job, the fault may have been there then, and its certainty is right.
+spec fn Hiding.rightly_lists(
+  self,
+  stop: FailedRun,
+  hidden: Entry,
+  stage: Int,
+  jobs: [Job],
+) -> Bool {
+  opaque
+  @has_night(stop.day())
+    and @jobs.has(stop.job)
+    and (any seen in hidden.history { stop.may_hide(seen, stage, jobs) })
+    and @is_certain == stop.is_amid(hidden, stage, jobs)
+}
+
+// The hider is another fault in no later a stage, and has a run for each night and job listed.
+spec fn Hiding.is_true(self, hider: Entry, hidden: Entry, jobs: [Job], stages: Stages) -> Bool {
+  opaque
+  stage = hidden.stage_in(stages)
+  @fault == hider.id
+    and @fault != hidden.id
+    and hider.stage_in(stages) <= stage
+    and @is_same_stage == (hider.stage_in(stages) == stage)
+    and not @nights.is_empty()
+    and (every night in @nights {
+      any stop in hider.history {
+        stop.day() == time.epoch_day(night) and @rightly_lists(stop, hidden, stage, jobs)
+      }
+    })
+    and every name in @jobs {
+      any stop in hider.history {
+        stop.job == name and @rightly_lists(stop, hidden, stage, jobs)
+      }
+    }
+}
+
+// Whether only the hider stopped this run's job from then until that night, in either direction.
+spec fn FailedRun.is_nearest_to(self, night: Int, hider: Entry, entries: [Entry]) -> Bool {
+  @day() != night and every entry in entries {
+    every other in entry.history {
+      if other.job == @job and (@day() <= other.day() < night or night < other.day() <= @day()) {
+        entry.id == hider.id
+      }
+    }
+  }
+}
+
+// A run that may have hidden it is listed if it stopped in an earlier stage, or between two
+// sightings, or is the job's nearest failure to one.
+spec fn Entry.misses_no_hiding_by(
+  self,
+  hider: Entry,
+  entries: [Entry],
+  jobs: [Job],
+  stages: Stages,
+) -> Bool {
+  opaque
+  stage = @stage_in(stages)
+  every stop in hider.history {
+    every seen in @history {
+      if stop.may_hide(seen, stage, jobs)
+          and (hider.stage_in(stages) < stage
+            or stop.is_amid(self, stage, jobs)
+            or stop.is_nearest_to(seen.day(), hider, entries)) {
+        any listed in @hidden_behind {
+          listed.fault == hider.id and listed.rightly_lists(stop, self, stage, jobs)
+        }
+      }
+    }
+  }
+}
