@@ -1,5 +1,5 @@
 import ./jobs { Job, Run }
-import ./sketches { farm }
+import ./sketches { Sketch, farm }
 import ./stages { Stages }
 
 fn rendered(jobs: [Job]) -> Text {
@@ -40,4 +40,98 @@ test "a message takes one line, and can't control the terminal" {
   expect rendered_errors(["\u{1b}[31mno\r\n  space\u{7}"]).contains("build: no space\u{fffd}\n")
   expect rendered_errors(["é".repeat(500)]).contains("build: {"é".repeat(100)}...\n")
   expect rendered_errors([" "]).contains("build: (no message)\n")
+}
+
+test "a job's name can't add a line to the report" {
+  var job = Job("api\nF2 [fixed]")
+  _ = job.add(Run { night: 0, outcome: :failed(1, "no space") })
+  expect not rendered([job]).contains("\nF2")
+}
+
+test "a long list of wordings is cut short" {
+  long = "could not download the package index from mirror"
+  errors = "oslo lima rome kyiv bern".words().map(city => "{long} {city}")
+  expect rendered_errors(errors).contains("{long} kyiv\n    also worded    and 1 more\n")
+}
+
+test "the job's own name doesn't make another wording" {
+  expect rendered_errors(["no space", "api: no space"]).contains("build: no space\n    seen")
+}
+
+// Reads back "A", "A to B", "A or later" or "B or earlier".
+fn read_window(text: Str) -> Window {
+  match text.words().list() {
+    [only] => Window { earliest: Date.parse(only), latest: Date.parse(only) }
+    [first, "to", last] => Window { earliest: Date.parse(first), latest: Date.parse(last) }
+    [first, "or", "later"] => Window { earliest: Date.parse(first), latest: none }
+    [last, "or", "earlier"] => Window { earliest: none, latest: Date.parse(last) }
+    else => panic("a range of nights is in an unknown form")
+  }
+}
+
+// Returns the possible nights and the likely ones.
+fn read_estimate(text: Str) -> (Window, Window) {
+  (possible, likely) = text.trim_suffix(")").cut_text(" (likely ")
+  (read_window(possible), read_window(likely else possible))
+}
+
+fn check_nights(text: Str, nights: [Date]) {
+  if text == "{nights.size} nights from {nights[0]} to {nights[nights.size - 1]}" { return }
+
+  var shown = List<Date>()
+  for range in text.split_text(", ") {
+    Window { earliest: some(first), latest: some(last) } =
+      read_window(range) else panic("a range has no end")
+    shown.append(first.through(last))
+  }
+
+  expect shown == nights
+}
+
+// What follows the label, on each line that has it.
+fn values(paragraph: Str, label: Str) -> List<Text> {
+  paragraph.lines()
+    .filter_map(line => line.strip_prefix("    {label}  ").map(rest => "{rest.trim()}"))
+}
+
+fn check_paragraph(paragraph: Str, entry: Entry) {
+  status = entry.status.name.replace("_", " ")
+  expect paragraph.lines()[0] == "{entry.id} [{status}] {entry.stage}: {entry.history[0].message}"
+  expect read_estimate(values(paragraph, "first night")[0])
+    == (entry.possible.first_night, entry.likely.first_night)
+  expect read_estimate(values(paragraph, "last night")[0])
+    == (entry.possible.last_night, entry.likely.last_night)
+  expect values(paragraph, "same error as").join("") == (entry.recurrence_of else "")
+  expect values(paragraph, "in front of").join("") == entry.hides.join(", ")
+  expect values(paragraph, "awaiting").join("").trim_prefix("a run past {entry.stage} in ")
+    == entry.awaiting.join(", ")
+
+  seen = values(paragraph, "seen")
+  (nights, runs) = seen[0].cut_text(", in ")
+  check_nights(nights, Set.of(entry.history.map(run => run.night)).keys())
+  expect runs == "{entry.history.size.with_noun("run")} of {entry.jobs.join(", ")}"
+
+  check_hidings(values(paragraph, "hidden"), entry.hidden_behind.filter(each => each.is_certain))
+  check_hidings(
+    values(paragraph, "maybe hidden"),
+    entry.hidden_behind.filter(each => not each.is_certain),
+  )
+}
+
+fn check_hidings(shown: [Text], hidings: [Hiding]) {
+  expect shown.size == hidings.size
+  for at, hiding in hidings {
+    start = "behind {hiding.fault}{if hiding.is_same_stage { " (same stage)" } else { "" }} on "
+    end = ", in {hiding.jobs.join(", ")}"
+    expect shown[at].starts_with(start) and shown[at].ends_with(end)
+    check_nights(shown[at].trim_prefix(start).trim_suffix(end), hiding.nights)
+  }
+}
+
+test "the text reads back as the report that it was made from" (sketch: Sketch) {
+  findings = Report.of(farm(sketch.lines()), Stages.parse("fetch,build,test"), 80)
+  text = render(findings)
+  paragraphs = text.split_text("\n\n").list()
+  expect paragraphs.size == 1 + findings.faults.size
+  for at, entry in findings.faults { check_paragraph(paragraphs[1 + at], entry) }
 }
