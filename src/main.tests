@@ -45,6 +45,21 @@ test "the JSON report has each fault's lifetime, covers and history" with scenar
   })
 }
 
+test "errors are grouped from 80% of their words, or from what --similarity says" with scenarios {
+  // Two messages that differ in one word have 8 of 10 words in common, or 7 of 9.
+  (common, option, summary) = each(
+    ("p q r s t u v w", "", "1 fault "),
+    ("p q r s t u v w", "--similarity 81", "2 faults "),
+    ("p q r s t u v", "", "2 faults "),
+    ("p q r s t u v", "--similarity 77", "1 fault "),
+  )
+
+  input = "{header}2027-03-01,api,failed,test,{common} x\n2027-03-02,api,failed,test,{common} y\n"
+  with_tool(() => {
+    expect run_command("-s test {option}", input: input).stdout.starts_with(summary)
+  })
+}
+
 test "bad results exit with 1, and say where" with scenarios {
   (arguments, input, message) = each(
     ("early early", "", "early: line 2: this job already has a run on this night"),

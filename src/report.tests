@@ -289,6 +289,11 @@ test "the night and then the job's name decide which similar error is first, in 
   expect faults_from_csv(cells, cut: each(0..3)).size == fault_count
 }
 
+test "a fault stays open if the only error since it was last seen isn't listed as hiding it" {
+  (line, status) = each(("b-B", Status.hidden), ("baB", Status.open))
+  expect Report.of(farm([line, "-b-"]), Stages.parse(stage_names), 80).faults[0].status == status
+}
+
 test "the first and last dates that can be written are ordinary nights" {
   stages = Stages.parse(stage_names)
   var results = Results()

@@ -19,6 +19,18 @@ test "rows from several files are gathered by job and put in order" {
   expect jobs[1].runs.map(run => run.outcome) == [:skipped, :failed(0, ""), :blocked]
 }
 
+test "spaces are ignored around every cell but the message" {
+  jobs = read_files(["{header} 1970-01-02 ,api, failed , test , oops \n1970-01-03,api,passed, ,\n"])
+  expect jobs[0].runs
+    == [Run { night: 1, outcome: :failed(1, " oops ") }, Run { night: 2, outcome: :passed }]
+}
+
+test "a skipped or blocked run's stage and message are ignored" {
+  (status, outcome) = each(("skipped", Outcome.skipped), ("blocked", Outcome.blocked))
+  jobs = read_files(["{header}1970-01-02,api,{status},{each("test", "unknown")},passed\n"])
+  expect jobs[0].runs == [Run { night: 1, outcome }]
+}
+
 test "a row that can't be trusted is refused, with its line" {
   (row, problem) = each(
     ("2027-02-30,api,passed,,", Problem.bad_night),

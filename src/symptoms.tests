@@ -31,6 +31,20 @@ test "messages with no words are alike, and unlike any other" {
   expect grouped([(0, ""), (0, "oops"), (0, "137")], similarity: 1) == [[0, 2], [1]]
 }
 
+test "messages that differ only in their own jobs' names are one symptom" {
+  jobs = [Job("api"), Job("web")]
+  sightings = List.filled_by(2, job => Sighting {
+    job,
+    night: 0,
+    stage: 0,
+    message: "{jobs[job].name} crashed",
+    clear_before: none,
+    clear_after: none,
+  })
+
+  expect group(sightings, jobs, 100).size == 1
+}
+
 type Word = disk | full | link | lost | slow | stuck
 data Sample { is_late: Bool, words: List<Word> }
 

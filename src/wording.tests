@@ -20,6 +20,8 @@ test "numbers, addresses, hashes and dates are dropped" {
   expect words("lost {noise} at {noise}") == "at lost"
 }
 
+test "a short word isn't taken for a hash" { expect words("bad add") == "add bad" }
+
 test "a name keeps its letters" {
   expect words("worker17 failed test_sha256_pad") == "failed test_sha_pad worker"
 }
@@ -31,6 +33,7 @@ test "a temporary name is dropped, and what's inside it is kept" {
 test "the job's own name is dropped, unless it's part of a word" {
   expect words("api-arm: /work/api-arm/out is full") == "full is out work"
   expect words("api-armor xapi-arm") == "api arm armor xapi"
+  expect words("api-arm64") == "api arm" and words("test_api-arm") == "arm test_api"
 }
 
 expect words("\u{1b}[1;31m\u{1b}[Kerror\u{1b}[0m: oops\u{1b}[") == "error oops"
