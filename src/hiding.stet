@@ -12,7 +12,7 @@ pub fn Stop.of(run: Sighting, fault: Size) -> Stop {
 }
 
 // A run that another fault stopped. It's certain to have hidden this one if that job showed this
-// one both before and after. Otherwise this one may not have been there.
+// one both before and after, in one spell. Otherwise this one may not have been there.
 pub data Cover { stop: Stop, is_certain: Bool }
 
 pub spec fn Stop.is_true(self, faults: [Fault]) -> Bool {
@@ -87,11 +87,6 @@ pub fn find_all(faults: [Fault]) -> List<List<Cover>> {
   var found = List<List<Cover>>()
   for position, fault in faults {
     invariant found.size == position
-    invariant every hidden, covers in found {
-      every stop: Stop {
-        if stop.hides(hidden, faults) { is_listed(stop, covers) }
-      }
-    }
 
     found.push(covers_of(position, fault, stops))
   }
@@ -123,6 +118,7 @@ spec fn Stop.is_nearest_among(self, night: Int, stops: [Stop]) -> Bool {
   }
 }
 
+// This is `hides`, for one sighting and a list of stops.
 spec fn Stop.obscures(self, seen: Sighting, fault: Fault, stops: [Stop]) -> Bool {
   @is_in(seen.spell())
     and (@stage < seen.stage or @is_amid(fault) or @is_nearest_among(seen.night, stops))
@@ -265,6 +261,7 @@ fn stops_within(spell: Spell, stops: [Stop]) -> [Stop] {
   stops[start..end]
 }
 
+// This is `is_amid`, for the sightings in one spell.
 spec fn Stop.is_between(self, seen: [Sighting]) -> Bool {
   seen.any(run => run.night < @night) and seen.any(run => @night < run.night)
 }

@@ -28,6 +28,7 @@ pub fn possible(fault: Fault) -> Bounds {
   first = fault.history[0]
   var before = first.clear_before, after = first.clear_after
   for at, sighting in fault.history {
+    // Each limit takes in all the spells so far.
     invariant every seen in fault.history[..at] {
       if before is some(limit) { seen.clear_before is some(clear) and limit <= clear }
     }

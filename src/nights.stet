@@ -7,7 +7,7 @@ pub type Night = time.DayNumber
 pub fn parse(text: Str) -> Night? { (try time.Date.parse(text)).day_number() }
 
 pub fn date(night: Night) -> time.Date {
-  claim time.epoch_day(result) == night by { time.date_round_trip_from_day(night) }
+  claim time.epoch_day(result) == night
 
   time.Date.from_day_number(night)
 }

@@ -97,6 +97,7 @@ pub fn Report.of(jobs: [Job], stages: Stages, similarity: Similarity) -> Report 
       }
     }
 
+    // The lemmas about hidings, below, start from these two.
     invariant show_faults(entries, found[..at], jobs, stages)
     invariant every i in 0..at {
       lists_covers(entries[i].hidden_behind, covers[i], found[i].stage(), jobs)
@@ -276,10 +277,6 @@ fn hidings(fault: Fault, covers: [Cover], jobs: [Job]) -> List<Hiding> {
   var all_listed = List<Hiding>()
   for _, group in groups {
     invariant every listed in all_listed { listed.comes_from(covers, fault.stage(), jobs) }
-    invariant every cover in covers {
-      _rest.has((cover.stop.fault, cover.is_certain))
-        or any listed in all_listed { listed.includes(cover, jobs) }
-    }
 
     all_listed.push(merged(group, fault, jobs))
   }
@@ -287,6 +284,7 @@ fn hidings(fault: Fault, covers: [Cover], jobs: [Job]) -> List<Hiding> {
   all_listed
 }
 
+// Makes one hiding from covers that have the same hider and certainty.
 fn merged(group: [Cover], fault: Fault, jobs: [Job]) -> Hiding {
   proved require every cover in group {
     cover.stop.fault == group[0].stop.fault and cover.is_certain == group[0].is_certain

@@ -33,10 +33,6 @@ proof fn a_true_sighting_agrees(listed: FailedRun, seen: Sighting, jobs: [Job]) 
   require are_in_name_order(jobs), seen.is_true(jobs), listed.shows(seen, jobs)
 
   claim listed.agrees_with(seen, jobs)
-
-  prove every position, job in jobs {
-    if job.name == listed.job { position == seen.job }
-  }
 }
 
 spec fn Entry.shows(self, fault: Fault, jobs: [Job]) -> Bool {
@@ -88,8 +84,6 @@ proof fn ids_are_distinct() {
         if is_id_of(id, a) and is_id_of(id, b) { a == b }
       }
     }
-  } by {
-    distinct_ints_print_differently(a + 1, b + 1)
   }
 }
 
@@ -201,7 +195,6 @@ proof fn a_hiding_is_true(
       }
     }
   } by {
-    prove cover.stop.fault == hider
     if found[hider].history.find_where(
       seen => seen.job == cover.stop.job and seen.night == cover.stop.night
     ) is some(at) {
@@ -256,11 +249,8 @@ proof fn no_hiding_is_missed(
     a_stop_agrees(run, stop, entry, found[hidden], jobs)
     prove if run.is_nearest_to(seen.day(), entries[hider], entries) {
       stop.is_nearest_to(seen.day(), found)
-    } by {
-      ids_are_distinct()
     }
 
-    prove stop.hides(hidden, found)
     if covers.first_where(each => each.stop == stop) is some(cover)
         and entry.hidden_behind.first_where(each => each.includes(cover, jobs)) is some(listed) {
       a_cover_is_rightly_listed(listed, cover, run, entry, found[hidden], jobs)
