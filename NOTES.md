@@ -6,6 +6,9 @@
   have got past its stage. It's *probably fixed* once one of the last to show it has.
 - **Does another error in the same stage hide a fault?** The order within a stage is unknown, so
   here it may. It's never a cure, and the report marks it "same stage".
+- **Should an error that isn't listed as hiding a fault still make it *hidden*?** Here it doesn't.
+  So a fault stays *open* if the only error since it was last seen is in the same stage, and too far
+  from that job's sightings to be listed (see Other rules).
 - **Can a job run twice in a night?** Here it can't. A second row is refused, since nothing says
   which came first.
 
@@ -18,14 +21,17 @@
 5. A fault is shown as hidden behind another only when that one stopped one of its jobs, no later
    than its stage, on a night when it may have been there.
 6. The order of the rows and files makes no difference to the report.
+7. A run that stopped in an earlier stage, when a fault may have been there in that job, is always
+   shown as hiding it.
 
 ## Other rules
 - Similar errors on two nights are separate faults if a job that failed that way on either night got
   past the stage in between, unless some job has the error before and after without getting past.
-- A message joins the earliest group whose first message it's similar to. Case and word order don't
-  matter. Messages with no words form one group for each stage.
+- Messages are taken in order of night and then of job name, and each joins the earliest group whose
+  first message it's similar to. Case and word order don't matter. Messages with no words form one
+  group for each stage.
 - An error in the same stage is listed as hiding a fault only between two of its sightings in that
-  job, or if it's the job's nearest failure before or after them.
+  job, or if it belongs to the same fault as the job's nearest failure before or after them.
 - Faults are numbered by the night, the stage and the job name in which they were first seen. More
   results can join two faults, and so change the numbers.
 - A night is a calendar date, so a range can include nights on which the farm didn't run.

@@ -51,14 +51,15 @@ These are three of the five faults in [the example's report](example/report.txt)
 |-|-|
 | fixed | Every job that it hit has since got past its stage. |
 | probably fixed | One of the last jobs to show it has, but others are still awaited. |
-| hidden | None of those last jobs has, and another fault has got in the way since it was last seen. |
-| open | None of those last jobs has, and nothing has got in the way. |
+| hidden | None of those last jobs has, and it's listed as hidden or maybe hidden since it was last seen. |
+| open | None of those last jobs has, and no hiding is listed since it was last seen. |
 
 - **First night** and **last night** give every night on which it may have begun and ended, in any
   of its jobs. The **likely** ones suppose that it reached its first jobs together, and left its
   last jobs together.
-- It was **hidden** if that job showed it both before and after, and otherwise **maybe hidden**.
-  **In front of** lists the faults that it hid, or may have.
+- It was **hidden** if that job showed it both before and after, and didn't get past its stage in
+  between. Otherwise it's **maybe hidden**. **In front of** lists the faults that it hid, or may
+  have.
 - Long lists and messages are cut short. `--json` has them whole, with every failed run.
 
 Two errors are similar if they're in the same stage, and 80% of all their words are in both.
@@ -67,24 +68,39 @@ don't count as words, so errors that differ only in a code such as 404 or 503 ar
 
 ## What's proved, and what's tested
 
-Proved, for any runs once they've been read:
+These are proved of the report that the command works out, for any runs. The claims are on
+`Report.of`, and [src/report_rules.stet](src/report_rules.stet) defines their terms.
 
-- Every failed run is in exactly one fault's history, and no other run is in any. A history is in
-  order, and has one stage.
-- A fault is fixed exactly when each of its failed runs is followed by a run of that job that got
-  past the stage. It's only probably fixed if one of its jobs did so after it was last seen. A
-  skipped or blocked run never counts as getting past.
-- A night is left out of a fault's possible nights only if each of its jobs got past the stage that
-  night, or between then and its failures.
-- A fault is hidden behind another only if that one stopped one of its jobs, in the same stage or an
-  earlier one, on a night when it may have been there.
+- Every failed run is listed exactly once, under its own stage and with its own message, and no
+  other run is listed. A history is in order of night, and is never empty.
+- Each status is exactly as in the table above. A skipped or blocked run never counts as getting
+  past a stage. A fault's jobs are just those that it hit, and the awaited ones are just those that
+  haven't got past its stage since.
+- A night is a possible first or last one exactly when it isn't after the first sighting, or before
+  the last, and one of the fault's jobs never got past the stage from that night to one of its
+  failures. It's a likely one when that's true of all the first failures, or all the last.
+- Each night and job of a hiding comes from a run that the other fault stopped, in the same stage or
+  an earlier one, while this one may have been there. "Hidden", "maybe hidden" and "same stage" are
+  always marked rightly.
+- No such run is left out if it stopped in an earlier stage, or between two sightings, or was that
+  job's nearest failure to one.
+
+Of the input, it's proved that each row that's accepted adds its own run and changes no other, and
+that a run only counts as passed or failed if its row says so.
+
+The proofs start once the CSV is split into cells, and stop before the report is written as text or
+JSON. They don't rule out a panic: indexes and arithmetic are checked at run time.
 
 Only tested:
 
-- Reading the CSV, and turning the findings into the report's names, dates, text and JSON.
-- Which messages are similar, and where one fault ends and its recurrence begins.
-- The likely nights, the choice among the statuses other than fixed, the choice between hidden and
-  maybe hidden, and that no hiding is missed. Whole reports are compared with a slow model.
-- That the faults stay the same when rows are reordered, or skipped and blocked rows are deleted.
+- Which failed runs make up one fault: which messages are similar, and where one fault ends and its
+  recurrence begins. The proofs would hold for any grouping within a stage.
+- "Same error as", "in front of", the totals, the order of the faults and of their other lists, that
+  those have no repeats, and that errors in the same stage are otherwise left out of the hidings.
+  Every field of a report is compared with a slow model.
+- Splitting the CSV, which rows are refused, the options and the exit codes.
+- The text, which is read back and compared with the report, and the JSON.
+- That the faults stay the same when rows are reordered or moved between files, or skipped and
+  blocked rows are deleted, even where the first of several similar messages decides the groups.
 - That faults planted in a simulated year of 5,000 jobs are found again, with their true nights
   inside the reported ones. Those 1.8 million runs take about 3 seconds and 300 MB.
