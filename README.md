@@ -76,9 +76,9 @@ These are proved of the report that the command works out, for any runs. The cla
 - Each status is exactly as in the table above. A skipped or blocked run never counts as getting
   past a stage. A fault's jobs are just those that it hit, and the awaited ones are just those that
   haven't got past its stage since.
-- A night is a possible first or last one exactly when it isn't after the first sighting, or before
-  the last, and one of the fault's jobs never got past the stage from that night to one of its
-  failures. It's a likely one when that's true of all the first failures, or all the last.
+- A fault's possible first nights are just those, up to its first sighting, from which one of its
+  jobs went on to fail with it without getting past the stage. The likely ones are those for which
+  all of its first jobs did. The same goes for its last nights, looking the other way.
 - Each night and job of a hiding comes from a run that the other fault stopped, in the same stage or
   an earlier one, while this one may have been there. "Hidden", "maybe hidden" and "same stage" are
   always marked rightly.
@@ -88,7 +88,7 @@ These are proved of the report that the command works out, for any runs. The cla
 Of the input, it's proved that each row that's accepted adds its own run and changes no other, and
 that a run only counts as passed or failed if its row says so.
 
-The proofs start once the CSV is split into cells, and stop before the report is written as text or
+The proofs leave out how the files become rows, and stop before the report is written as text or
 JSON. They don't rule out a panic: indexes and arithmetic are checked at run time.
 
 Only tested:
@@ -98,7 +98,7 @@ Only tested:
 - "Same error as", "in front of", the totals, the order of the faults and of their other lists, that
   those have no repeats, and that errors in the same stage are otherwise left out of the hidings.
   Every field of a report is compared with a slow model.
-- Splitting the CSV, which rows are refused, the options and the exit codes.
+- Reading every row of the CSV and its date, which rows are refused, the options and the exit codes.
 - The text, which is read back and compared with the report, and the JSON.
 - That the faults stay the same when rows are reordered or moved between files, or skipped and
   blocked rows are deleted, even where the first of several similar messages decides the groups.
