@@ -46,15 +46,17 @@ test "the JSON report has each fault's lifetime, covers and history" with scenar
 }
 
 test "errors are grouped from 80% of their words, or from what --similarity says" with scenarios {
-  // Two messages that differ in one word have 8 of 10 words in common, or 7 of 9.
-  (common, option, summary) = each(
-    ("p q r s t u v w", "", "1 fault "),
-    ("p q r s t u v w", "--similarity 81", "2 faults "),
-    ("p q r s t u v", "", "2 faults "),
-    ("p q r s t u v", "--similarity 77", "1 fault "),
+  // The second message has 5 more words, so 20 in common are 80% of them all, and 19 are 79%.
+  (in_common, option, summary) = each(
+    (20, "", "1 fault "),
+    (20, "--similarity 81", "2 faults "),
+    (19, "", "2 faults "),
+    (19, "--similarity 79", "1 fault "),
   )
 
-  input = "{header}2027-03-01,api,failed,test,{common} x\n2027-03-02,api,failed,test,{common} y\n"
+  words = List.filled_by(in_common + 5, at => "x".repeat(at + 1))
+  (first, second) = (words[..in_common].join(" "), words.join(" "))
+  input = "{header}2027-03-01,api,failed,test,{first}\n2027-03-02,api,failed,test,{second}\n"
   with_tool(() => {
     expect run_command("-s test {option}", input: input).stdout.starts_with(summary)
   })
