@@ -1,5 +1,5 @@
 // These tests run the real main on a simulated machine.
-import server/scenarios { CommandResult, run_command, start_command }
+import server/scenarios { CommandResult, run_command, start_command, write_file }
 
 const header = "night,job,status,stage,message\n"
 const early = "{header}2027-03-01,api,failed,build,no space\n"
@@ -107,5 +107,27 @@ test "a reader that goes away ends the tool with 141" with scenarios {
     process = start_command("-s build early")
     process.close_output()
     expect process.wait_for_exit(1m) == 141
+  })
+}
+
+// The first job fails, and the second passes on the next night.
+fn run_on_two_names(failing: [u8], passing: [u8]) -> CommandResult {
+  write_file("names", concat([
+    "{header}2027-03-01,",
+    failing,
+    ",failed,test,oops\n2027-03-02,",
+    passing,
+    ",passed,,\n",
+  ]))
+  run_command("-s test names")
+}
+
+test "a job's name that isn't UTF-8 is refused" with scenarios {
+  with_tool(() => {
+    // These are two Russian words in Windows-1251.
+    expect run_on_two_names([0xf2, 0xe5, 0xf1, 0xf2], [0xf1, 0xe5, 0xf2, 0xfc]) == CommandResult {
+      exit_code: 1,
+      stderr: "faults: names: line 2: the job's name is garbled, or isn't UTF-8\n",
+    }
   })
 }
