@@ -131,3 +131,21 @@ test "a job's name that isn't UTF-8 is refused" with scenarios {
     }
   })
 }
+
+table Letter   | bytes: [u8] {
+  ascii        | ['e']
+  utf8         | [0xc3, 0xa9]
+  latin1_acute | [0xe9]
+  latin1_grave | [0xe8]
+  already_lost | [0xef, 0xbf, 0xbd]
+}
+
+test "a pass cures a fault only if the jobs' names are the same bytes" with scenarios {
+  (failing, passing) = (each(Letter.all), each(Letter.all))
+  with_tool(() => {
+    ran = run_on_two_names(concat(["caf", failing.bytes]), concat(["caf", passing.bytes]))
+    are_readable = failing is :ascii | :utf8 and passing is :ascii | :utf8
+    expect ran.exit_code == if are_readable { 0 } else { 1 }
+    expect ran.stdout.contains("[fixed]") == (are_readable and failing == passing)
+  })
+}

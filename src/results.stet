@@ -32,6 +32,8 @@ pub InvalidHeader is Shown {
 
 pub type Results { by_name: Map<Text, Job> }
   claim every name, job in @by_name { job.name == name }
+  // Any invalid byte is read as U+FFFD, so a name with one could stand for several jobs.
+  claim every name, _ in @by_name { not name.contains("\u{fffd}") }
 
 pub fn Results.new() -> Results { Results { by_name: Map() } }
 
