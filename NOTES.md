@@ -38,4 +38,4 @@
 - One invalid row stops the command, with its line and no report.
 - A passed run that names a stage is invalid. A skipped or blocked run's stage and message are
   ignored, and so are extra columns and spaces around any cell but the message.
-- Bytes that aren't UTF-8 are read as U+FFFD.
+- Bytes that aren't UTF-8 are read as U+FFFD. A job's name with that character in it is invalid.

@@ -10,6 +10,7 @@ Row is csv.Csv
 pub table Problem   | message: LogLine {
   bad_night         | "the night must be a date such as 2027-03-01"
   no_job            | "the job has no name"
+  garbled_job       | "the job's name is garbled, or isn't UTF-8"
   bad_status        | "the status must be passed, failed, skipped or blocked"
   unknown_stage     | "a failed run must name one of the stages in --stages"
   passed_with_stage | "a passed run got through every stage, so it can't name one"
@@ -69,6 +70,7 @@ fn Results.add_row(edit self, row: Row, stages: Stages) {
   night = nights.parse(row.night.trim()) else fail Problem.bad_night
   name = row.job.trim()
   if name.is_empty() { fail Problem.no_job }
+  if name.contains("\u{fffd}") { fail Problem.garbled_job }
   run = Run { night, outcome: row.outcome(stages) }
 
   edit job = @by_name.get_or_insert_by(name, () => Job(name))
