@@ -55,3 +55,8 @@ expect read_files([header]).is_empty()
 expect read_files([
   each("", "2027-03-01,api,failed,test,oops\n", "night,job,status\n"),
 ]) fails InvalidHeader {}
+
+test "spaces are ignored around the columns' names" {
+  jobs = read_files(["night, job, status, stage, message \n1970-01-02, api, failed, test,oops\n"])
+  expect jobs[0].runs == [Run { night: 1, outcome: :failed(1, "oops") }]
+}
