@@ -41,6 +41,7 @@ pub fn Results.new() -> Results { Results { by_name: Map() } }
 // Adds the rows of one file.
 pub fn Results.add_csv(edit self, text: Str, stages: Stages) {
   var reader = csv.named_reader(text, ',')
+  reader.rename_columns(name => name.trim())
   if not csv.column_names<Row>().all(name => reader.names.has(name)) { fail InvalidHeader {} }
 
   while reader.next() {
