@@ -149,3 +149,19 @@ test "a pass cures a fault only if the jobs' names are the same bytes" with scen
     expect ran.stdout.contains("[fixed]") == (are_readable and failing == passing)
   })
 }
+
+test "an error that names one of the jobs that it hit is still one fault" with scenarios {
+  input = [
+    header,
+    "2027-03-01,api,failed,test,connection to db refused\n",
+    "2027-03-01,db,failed,test,connection to db refused\n",
+    "2027-03-02,api,failed,test,connection to db refused\n",
+    "2027-03-02,db,passed,,\n",
+  ].join("")
+
+  with_tool(() => {
+    text = run_command("-s test", input: input).stdout
+    expect text.lines()[0] == "1 fault in 4 runs of 2 jobs: 1 open."
+    expect not text.contains("also worded")
+  })
+}
