@@ -18,6 +18,17 @@ pub fn group(sightings: [Sighting], jobs: [Job], similarity: Similarity) -> List
     result.sum(each => mentions(each, slot)) == mentions(sightings, slot)
   }
 
+  // The same error in the same stage is never two symptoms, whichever jobs it hit.
+  claim every i, each in result {
+    every j, other in result {
+      every a in each {
+        every b in other {
+          if a.stage == b.stage and a.message == b.message { i == j }
+        }
+      }
+    }
+  }
+
   var catalog = Catalog { similarity }, groups = List<List<Sighting>>()
   for at, sighting in sightings {
     invariant groups.size == catalog.symptoms.size
