@@ -30,6 +30,8 @@
 - Messages are taken in order of night and then of job name, and each joins the earliest group whose
   first message it's similar to. Case and word order don't matter. Messages with no words form one
   group for each stage.
+- A message with just the same words as an earlier one in its stage joins that one's group, even if
+  one of the words is the name of either job.
 - An error in the same stage is listed as hiding a fault only between two of its sightings in that
   job, or if it belongs to the same fault as the job's nearest failure before or after them.
 - Faults are numbered by the night, the stage and the job name in which they were first seen. More

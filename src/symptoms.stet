@@ -30,6 +30,7 @@ pub fn group(sightings: [Sighting], jobs: [Job], similarity: Similarity) -> List
   }
 
   var catalog = Catalog { similarity }, groups = List<List<Sighting>>()
+  var by_message = Map<(Stage, List<Text>), Size>()
   for at, sighting in sightings {
     invariant groups.size == catalog.symptoms.size
     invariant every i in 0..groups.size {
@@ -44,8 +45,20 @@ pub fn group(sightings: [Sighting], jobs: [Job], similarity: Similarity) -> List
       groups.sum(each => mentions(each, slot)) == mentions(sightings[..at], slot)
     }
 
-    wording = Wording.of(sighting.message, jobs[sighting.job].name)
-    symptom = catalog.classify(sighting.stage, wording)
+    invariant every key, known in by_message { is_in_stage(catalog.symptoms, known, key.0) }
+    invariant every i in 0..groups.size {
+      every member in groups[i] {
+        Wording.with_names(member.message) returns _
+          and by_message.get((member.stage, Wording.with_names(member.message).words)) == i
+      }
+    }
+
+    // "No route to db" loses a word in the job db, so a message is classified only once.
+    as_written = Wording.with_names(sighting.message)
+    symptom = by_message.get_or_insert_by((sighting.stage, as_written.words), () => {
+      catalog.classify(sighting.stage, Wording.of(sighting.message, jobs[sighting.job].name))
+    })
+
     if symptom == groups.size { groups.push([]) }
     groups[symptom].push(sighting)
   }

@@ -61,15 +61,13 @@ fn hiding_line(hiding: Hiding) -> Text {
 
 // Shows what was grouped as similar, leaving out messages that differ only in noise.
 fn one_of_each_wording(history: [FailedRun]) -> List<Text> {
-  var by_wording = Map<List<Text>, Text>()
+  var messages = Set<List<Text>>(), wordings = Set<List<Text>>(), shown = List<Text>()
   for run in history {
-    _ = by_wording.get_or_insert_by(
-      Wording.of(run.message, run.job).words,
-      () => one_line(run.message),
-    )
+    if not messages.add(Wording.with_names(run.message).words) { continue }
+    if wordings.add(Wording.of(run.message, run.job).words) { shown.push(one_line(run.message)) }
   }
 
-  by_wording.values()
+  shown
 }
 
 fn one_line(message: Str) -> Text {
