@@ -42,3 +42,9 @@ expect words(each("", "137", " ... ")) == ""
 test "any message has a wording" (message: Text, job_name: Text) {
   expect Wording.of(message, job_name).words.all(word => not word.is_empty())
 }
+
+test "the job's own name is dropped in any case" { expect words("API-ARM crashed") == "crashed" }
+
+test "a temporary name is dropped whole if it has the job's name in it" {
+  expect words("no /tmp/api-arm.XkQzp/out") == "no out"
+}
