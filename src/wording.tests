@@ -48,3 +48,21 @@ test "the job's own name is dropped in any case" { expect words("API-ARM crashed
 test "a temporary name is dropped whole if it has the job's name in it" {
   expect words("no /tmp/api-arm.XkQzp/out") == "no out"
 }
+
+table Piece  | text: Str {
+  own_name   | "api-arm"
+  letters    | "XkQzp"
+  digits     | "17"
+  dash       | "-"
+  dot        | "."
+  underscore | "_"
+}
+
+test "no change of case, in a message or its job's name, changes a wording" (pieces: List<Piece>) {
+  message = pieces.map(piece => piece.text).join("")
+  expect Wording.of(message.upper_ascii(), "api-ARM") == Wording.of(message, "api-arm")
+}
+
+test "no temporary name changes a wording" (pieces: List<Piece>) {
+  expect words("no /tmp/{pieces.map(piece => piece.text).join("")}/out") == "no out"
+}
