@@ -5,7 +5,9 @@ import unicode
 pub type Wording { pub readonly words: List<Text> }
 
 pub fn Wording.of(message: Str, job_name: Str) -> Wording {
-  text = unicode.lower(without_temporary_names(without_name(without_colors(message), job_name)))
+  // Temporary names go first, since they may have the job's name in them.
+  plain = without_temporary_names(unicode.lower(without_colors(message)))
+  text = without_name(plain, unicode.lower(job_name))
   var words = unicode.split_where(text, c => not is_word_char(c)).filter_map(lasting_part)
   words.sort()
   words.dedup()
