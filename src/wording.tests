@@ -66,3 +66,13 @@ test "no change of case, in a message or its job's name, changes a wording" (pie
 test "no temporary name changes a wording" (pieces: List<Piece>) {
   expect words("no /tmp/{pieces.map(piece => piece.text).join("")}/out") == "no out"
 }
+
+test "a word isn't taken for a hash just because it's spelled with a to f" {
+  expect words("02:14:09 facade: feed dead") == "dead facade feed"
+}
+
+test "a name isn't taken for a number just because it starts with a digit" {
+  expect words("2fa_login 001_create_users") == "_create_users fa_login"
+}
+
+test "a word keeps its vowel signs" { expect words("कील काल") == "काल कील" }
