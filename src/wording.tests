@@ -76,3 +76,9 @@ test "a name isn't taken for a number just because it starts with a digit" {
 }
 
 test "a word keeps its vowel signs" { expect words("कील काल") == "काल कील" }
+
+test "messages that name different things have different wordings" {
+  names = "feed face dead added facade cart größe कील काल".words().list()
+  form = each("no NAME", "12 NAME 34", "NAME.py:12", "001_NAME", "test_NAME_2", "/src/NAME/1")
+  expect Set.of(names.map(name => words(form.replace("NAME", name)))).size == names.size
+}
