@@ -8,7 +8,8 @@ pub fn Wording.of(message: Str, job_name: Str) -> Wording {
   // Temporary names go first, since they may have the job's name in them.
   plain = without_temporary_names(unicode.lower(without_colors(message)))
   text = without_name(plain, unicode.lower(job_name))
-  var words = unicode.split_where(text, c => not is_word_char(c)).filter_map(lasting_part)
+  compounds = unicode.split_where(text, c => not is_word_char(c) and not is_joiner(c))
+  var words = compounds.flat_map(lasting_words)
   words.sort()
   words.dedup()
   Wording { words }
@@ -17,7 +18,15 @@ pub fn Wording.of(message: Str, job_name: Str) -> Wording {
 // This keeps the job's name, so it's the same in every job.
 pub fn Wording.with_names(message: Str) -> Wording { Wording.of(message, job_name: "") }
 
-fn is_word_char(c: Char) -> Bool { unicode.is_letter(c) or c.is_digit() or c == '_' }
+fn is_word_char(c: Char) -> Bool {
+  unicode.is_letter(c)
+    or c.is_digit()
+    or c == '_'
+    or unicode.category(c) is :nonspacing_mark | :spacing_mark
+}
+
+// These join the parts of a UUID or a network address.
+fn is_joiner(c: Char) -> Bool { c is '-' | ':' }
 
 const calendar_words = Set.of(
   "mon tue wed thu fri sat sun jan feb mar apr may jun jul aug sep oct nov dec".words()
@@ -27,12 +36,32 @@ const calendar_words = Set.of(
 // The shortest part of a UUID has this many digits, and they may all be letters.
 const min_hex_digits = 4
 
-// Drops numbers, hashes and dates, and keeps a name such as worker17 without its digits.
-fn lasting_part(word: Str) -> Text? {
-  is_number = (try word.get(0)).is_digit()
-  is_hash = word.size >= min_hex_digits and word.bytes.all(byte => byte.to_digit(16) is not none)
-  if is_number or is_hash or calendar_words.has(word) { return none }
-  unicode.split_where(word, c => c.is_digit()).join("")
+// Git shortens a hash to this many digits. Hardly any word that long is spelled with only a to f.
+const min_hash_digits = 7
+
+fn is_hex(word: Str, min_digits: Int) -> Bool {
+  word.size >= min_digits and word.bytes.all(byte => byte.to_digit(16) is not none)
+}
+
+// Drops the numbers, hashes and dates from a word, or from several that are joined.
+fn lasting_words(compound: Str) -> List<Text> {
+  // "feed" is a word by itself, and hex in 4372-feed.
+  has_digit = compound.bytes.any(byte => byte.is_digit())
+  min_digits = if has_digit { min_hex_digits } else { min_hash_digits }
+  unicode.split_where(compound, is_joiner)
+    .filter(word => not (is_number(word) or is_hex(word, min_digits) or calendar_words.has(word)))
+    .filter_map(lasting_part)
+}
+
+// A number may have a unit, as 30s does, but 2fa_login is a name.
+fn is_number(word: Str) -> Bool {
+  word.get(0) is some(first) and first.is_digit() and not word.has('_')
+}
+
+// Keeps a name such as worker17 without its digits, if it has any letters.
+fn lasting_part(name: Str) -> Text? {
+  if unicode.trim_where(name, c => not unicode.is_letter(c)).is_empty() { return none }
+  unicode.split_where(name, c => c.is_digit()).join("")
 }
 
 const color_settings = ascii_set("0123456789;")

@@ -9,6 +9,8 @@ test "numbers, addresses, hashes and dates are dropped" {
   noise = each(
     "30",
     "1.5s",
+    "1_000",
+    "fbadcae",
     "0x7ffe12ab",
     "10.0.3.17:5432",
     "c0ffee1",
@@ -37,7 +39,7 @@ test "the job's own name is dropped, unless it's part of a word" {
 }
 
 expect words("\u{1b}[1;31m\u{1b}[Kerror\u{1b}[0m: oops\u{1b}[") == "error oops"
-expect words(each("", "137", " ... ")) == ""
+expect words(each("", "137", " ... ", "___", "\u{26a0}\u{fe0f}")) == ""
 
 test "any message has a wording" (message: Text, job_name: Text) {
   expect Wording.of(message, job_name).words.all(word => not word.is_empty())
