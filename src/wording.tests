@@ -84,3 +84,15 @@ test "messages that name different things have different wordings" {
   form = each("no NAME", "12 NAME 34", "NAME.py:12", "001_NAME", "test_NAME_2", "/src/NAME/1")
   expect Set.of(names.map(name => words(form.replace("NAME", name)))).size == names.size
 }
+
+test "a hash or an address is dropped from a name" {
+  expect words("build_a3f9c2e obj_0x7ffe12ab v1.2-14-g3fa9c2e") == "build_ obj_ v"
+}
+
+test "a date is dropped if it's written in full" {
+  expect words("expired on Monday, 1 March 2027, 11:59 PM") == "expired on"
+}
+
+test "the codes that tput and progress bars print are dropped" {
+  expect words("\u{1b}[?25l\u{1b}[38:5:196merror\u{1b}(B\u{1b}[m: oops") == "error oops"
+}
