@@ -96,3 +96,30 @@ test "a date is dropped if it's written in full" {
 test "the codes that tput and progress bars print are dropped" {
   expect words("\u{1b}[?25l\u{1b}[38:5:196merror\u{1b}(B\u{1b}[m: oops") == "error oops"
 }
+
+// The ways that a message may write a random number.
+fn spellings(id: u64) -> List<Text> {
+  hex = id.hex(16)
+  uuid = "{hex[8..]}-{hex[12..]}-4{hex[13..]}-a{hex[..3]}-{hex[4..]}"
+  ["{id}", "0x{id.hex(1)}", hex, hex[9..], "g{hex[9..]}", uuid]
+}
+
+test "no number, address, hash or UUID changes a wording, wherever it is" (id: u64) {
+  for form in ["no ID", "no build_ID", "no ID_build", "no a_ID_b", "no x-ID.log", "no /x/ID:12"] {
+    for at, spelling in spellings(id) {
+      expect words(form.replace("ID", spelling))
+        == words(form.replace("ID", spellings(0xabcd_efab_cdef_abcd)[at]))
+    }
+  }
+}
+
+test "no weekday or month is a word, in full or cut short" {
+  days = "Monday Tuesday Wednesday Thursday Friday Saturday Sunday"
+  months = "January February March April May June July August September October November December"
+  for name in "{days} {months}".words() { expect words("{name} 1st, {name[..3]} 1") == "" }
+}
+
+test "no terminal code changes a wording" {
+  start = each("[", "[0", "[1;31", "[38:5:196", "[?25", "[>4;2", "[2 ", "(", ")")
+  expect words("no \u{1b}{start}{each("m", "B", "l", "@", "~")}space") == "no space"
+}
