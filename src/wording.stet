@@ -28,9 +28,14 @@ fn is_word_char(c: Char) -> Bool {
 // These join the parts of a UUID or a network address.
 fn is_joiner(c: Char) -> Bool { c is '-' | ':' }
 
+const calendar_names = """
+  monday tuesday wednesday thursday friday saturday sunday am pm
+  january february march april may june july august september october november december
+  """
+
 const calendar_words = Set.of(
-  "mon tue wed thu fri sat sun jan feb mar apr may jun jul aug sep oct nov dec".words()
-    .map(word => "{word}")
+  calendar_names.words().map(name => "{name}")
+    + calendar_names.words().map(name => "{name.first_bytes(3)}")
 )
 
 // The shortest part of a UUID has this many digits, and they may all be letters.
@@ -58,19 +63,32 @@ fn is_number(word: Str) -> Bool {
   word.get(0) is some(first) and first.is_digit() and not word.has('_')
 }
 
-// Keeps a name such as worker17 without its digits, if it has any letters.
+// Keeps a name such as worker17 or build_a3f9c2e without its digits and ids, if any letter is left.
 fn lasting_part(name: Str) -> Text? {
-  if unicode.trim_where(name, c => not unicode.is_letter(c)).is_empty() { return none }
-  unicode.split_where(name, c => c.is_digit()).join("")
+  without_ids = name.split('_').map(part => if is_id(part) { "" } else { part }).join("_")
+  if unicode.trim_where(without_ids, c => not unicode.is_letter(c)).is_empty() { return none }
+  unicode.split_where(without_ids, c => c.is_digit()).join("")
 }
 
-const color_settings = ascii_set("0123456789;")
+// An address or a hash. `git describe` puts a g before its hash.
+fn is_id(part: Str) -> Bool {
+  part.starts_with("0x") or is_hex(part.trim_prefix("g"), min_hash_digits)
+}
 
-// Removes terminal codes such as ESC[1;31m, which would otherwise run into the next word.
+// In a terminal code, these come before the one byte that ends it (ECMA-48).
+const after_bracket = ascii_set_where(c => c is ' '..='?')
+const after_escape = ascii_set_where(c => c is ' '..='/')
+
+// Removes terminal codes such as ESC[1;31m and ESC(B, which would otherwise run into the next word.
 pub fn without_colors(message: Str) -> Text {
-  without_marked(message, "\u{1b}[", rest => {
-    end = rest.skip(0, color_settings)
-    if rest.get(end) is some(byte) and byte.is_letter() { end + 1 } else { end }
+  without_marked(message, "\u{1b}", rest => {
+    end = if rest.starts_with("[") {
+      rest.skip(1, after_bracket)
+    } else {
+      rest.skip(0, after_escape)
+    }
+
+    if rest.get(end) is some('0'..='~') { end + 1 } else { end }
   })
 }
 

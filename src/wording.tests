@@ -94,7 +94,7 @@ test "a date is dropped if it's written in full" {
 }
 
 test "the codes that tput and progress bars print are dropped" {
-  expect words("\u{1b}[?25l\u{1b}[38:5:196merror\u{1b}(B\u{1b}[m: oops") == "error oops"
+  expect words("\u{1b}[?25l\u{1b}[38:5:196m\u{1b}7error\u{1b}(B\u{1b}[m: oops") == "error oops"
 }
 
 // The ways that a message may write a random number.
