@@ -106,6 +106,9 @@ fn Catalog.add(edit self, stage: Stage, wording: Wording) -> Size {
 fn Catalog.earliest_similar(self, stage: Stage, wording: Wording) -> Size? {
   claim if result is some(symptom) { is_in_stage(@symptoms, symptom, stage) }
 
+  // However many words a message has, it takes no more comparisons than trying every symptom would.
+  claim are_similar.calls.size <= @symptoms.size
+
   // A similar message lacks at most `may_lack` of these words. So it has one of any `may_lack + 1`
   // of them, and looking up the rarest is enough.
   may_lack = wording.words.size * (100 - @similarity) / 100
