@@ -113,11 +113,21 @@ fn Catalog.earliest_similar(self, stage: Stage, wording: Wording) -> Size? {
   // of them, and looking up the rarest is enough.
   may_lack = wording.words.size * (100 - @similarity) / 100
   by_rarity = wording.words.sorted_by(word => @symptoms_with(stage, word).size)
-  by_rarity.first_items(may_lack + 1)
-    .filter_map(word => @symptoms_with(stage, word).first_where(symptom => {
-      are_similar(@symptoms[symptom].first_wording, wording, @similarity)
-    }))
-    .min()
+  var candidates = Set<Size>()
+  for word in by_rarity.first_items(may_lack + 1) {
+    invariant every symptom in candidates.keys() { is_in_stage(@symptoms, symptom, stage) }
+
+    for symptom in @symptoms_with(stage, word) { candidates.add(symptom) }
+  }
+
+  proof pigeonhole_in_range(candidates.keys(), symptom => symptom, 0, @symptoms.size)
+  for at, symptom in candidates.keys().sorted() {
+    invariant are_similar.calls.size <= at
+
+    if are_similar(@symptoms[symptom].first_wording, wording, @similarity) { return symptom }
+  }
+
+  none
 }
 
 fn Catalog.symptoms_with(self, stage: Stage, word: Text) -> [Size] {
