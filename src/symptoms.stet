@@ -1,7 +1,7 @@
 // Groups failed runs by symptom: the same stage, and a similar message.
 import ./jobs { Job, Stage }
 import ./sightings { Sighting, Slot, are_in_order, is_history, mentions }
-import ./wording { Wording }
+import ./wording { Wording, are_ascending }
 
 // How many of all the words in two messages have to be in both, as a percentage.
 pub type Similarity = Int where 1 <= it <= 100
@@ -97,6 +97,9 @@ fn Catalog.classify(edit self, stage: Stage, wording: Wording) -> Size {
 }
 
 fn Catalog.add(edit self, stage: Stage, wording: Wording) -> Size {
+  claim result == old @symptoms.size and is_in_stage(@symptoms, result, stage)
+  claim (old @symptoms).is_prefix_of(@symptoms) and @symptoms.size == result + 1
+
   symptom = @symptoms.size
   @symptoms.push(Symptom { stage, first_wording: wording })
   for word in wording.words { @by_word.get_or_insert((stage, word), []).push(symptom) }
@@ -134,12 +137,62 @@ fn Catalog.symptoms_with(self, stage: Stage, word: Text) -> [Size] {
   if @by_word.get((stage, word)) is some(symptoms) { symptoms } else { [] }
 }
 
+spec fn in_both(a: [Text], b: [Text]) -> Int { a.count(word => b.has(word)) }
+
+// The lesser of the first words is in both lists only if it's the first of both.
+proof fn the_least_word_decides(a: [Text], b: [Text]) {
+  require are_ascending(a), are_ascending(b), a.size > 0, b.size > 0
+
+  claim in_both(a, b)
+    == if a[0] < b[0] {
+      in_both(a[1..], b)
+    } else if a[0] == b[0] {
+      1 + in_both(a[1..], b[1..])
+    } else {
+      in_both(a, b[1..])
+    }
+
+  if a[0] == b[0] { an_absent_word_adds_nothing(a[1..], b) }
+  if b[0] < a[0] { an_absent_word_adds_nothing(a, b) }
+}
+
+proof fn an_absent_word_adds_nothing(a: [Text], b: [Text]) {
+  require b.size > 0, not a.has(b[0])
+
+  claim in_both(a, b) == in_both(a, b[1..])
+
+  if a.size > 0 { an_absent_word_adds_nothing(a[..a.size - 1], b) }
+}
+
+proof fn no_more_than_either(a: [Text], b: [Text]) {
+  require are_ascending(a), are_ascending(b)
+  decreases a.size + b.size
+
+  claim in_both(a, b) <= min(a.size, b.size)
+
+  if a.size > 0 and b.size > 0 {
+    the_least_word_decides(a, b)
+    no_more_than_either(a[1..], b)
+    no_more_than_either(a[1..], b[1..])
+    no_more_than_either(a, b[1..])
+  }
+}
+
 // Walks both sorted lists, and stops as soon as too few words are left.
 fn are_similar(a: Wording, b: Wording, similarity: Similarity) -> Bool {
+  claim result
+    == (in_both(a.words, b.words) * 100
+      >= (a.words.size + b.words.size - in_both(a.words, b.words)) * similarity)
+
   // This is the least `shared` for which shared / (total - shared) reaches the percentage.
   total = a.words.size + b.words.size
   var needed = (total * similarity).ceil_div(100 + similarity), in_a = 0, in_b = 0
   while 0 < needed <= min(a.words.size - in_a, b.words.size - in_b) {
+    invariant 0 <= in_a <= a.words.size and 0 <= in_b <= b.words.size and needed >= 0
+    invariant in_both(a.words[in_a..], b.words[in_b..]) - needed
+      == in_both(a.words, b.words) - (total * similarity).ceil_div(100 + similarity)
+
+    proof the_least_word_decides(a.words[in_a..], b.words[in_b..])
     if a.words[in_a] < b.words[in_b] {
       in_a += 1
     } else if a.words[in_a] == b.words[in_b] {
@@ -151,5 +204,6 @@ fn are_similar(a: Wording, b: Wording, similarity: Similarity) -> Bool {
     }
   }
 
+  proof no_more_than_either(a.words[in_a..], b.words[in_b..])
   needed == 0
 }

@@ -3,6 +3,13 @@ import unicode
 
 // A message's lasting words, in lower case, sorted and with no repeats.
 pub type Wording { pub readonly words: List<Text> }
+  claim are_ascending(@words)
+
+pub spec fn are_ascending(words: [Text]) -> Bool {
+  every i in 0..words.size {
+    every j in 0..i { words[j] < words[i] }
+  }
+}
 
 pub fn Wording.of(message: Str, job_name: Str) -> Wording {
   // Temporary names go first, since they may have the job's name in them.
