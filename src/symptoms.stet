@@ -151,17 +151,6 @@ proof fn the_least_word_decides(a: [Text], b: [Text]) {
     } else {
       in_both(a, b[1..])
     }
-
-  if a[0] == b[0] { an_absent_word_adds_nothing(a[1..], b) }
-  if b[0] < a[0] { an_absent_word_adds_nothing(a, b) }
-}
-
-proof fn an_absent_word_adds_nothing(a: [Text], b: [Text]) {
-  require b.size > 0, not a.has(b[0])
-
-  claim in_both(a, b) == in_both(a, b[1..])
-
-  if a.size > 0 { an_absent_word_adds_nothing(a[..a.size - 1], b) }
 }
 
 proof fn no_more_than_either(a: [Text], b: [Text]) {
@@ -171,7 +160,6 @@ proof fn no_more_than_either(a: [Text], b: [Text]) {
   claim in_both(a, b) <= min(a.size, b.size)
 
   if a.size > 0 and b.size > 0 {
-    the_least_word_decides(a, b)
     no_more_than_either(a[1..], b)
     no_more_than_either(a[1..], b[1..])
     no_more_than_either(a, b[1..])
@@ -188,7 +176,6 @@ fn are_similar(a: Wording, b: Wording, similarity: Similarity) -> Bool {
   total = a.words.size + b.words.size
   var needed = (total * similarity).ceil_div(100 + similarity), in_a = 0, in_b = 0
   while 0 < needed <= min(a.words.size - in_a, b.words.size - in_b) {
-    invariant 0 <= in_a <= a.words.size and 0 <= in_b <= b.words.size and needed >= 0
     invariant in_both(a.words[in_a..], b.words[in_b..]) - needed
       == in_both(a.words, b.words) - (total * similarity).ceil_div(100 + similarity)
 
