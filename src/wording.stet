@@ -58,16 +58,20 @@ fn is_hex(word: Str, min_digits: Int) -> Bool {
 // Drops the numbers, hashes and dates from a word, or from several that are joined.
 fn lasting_words(compound: Str) -> List<Text> {
   // "feed" is a word by itself, and hex in 4372-feed.
-  has_digit = compound.bytes.any(byte => byte.is_digit())
-  min_digits = if has_digit { min_hex_digits } else { min_hash_digits }
+  min_digits = if has_digit(compound) { min_hex_digits } else { min_hash_digits }
   unicode.split_where(compound, is_joiner)
     .filter(word => not (is_number(word) or is_hex(word, min_digits) or calendar_words.has(word)))
     .filter_map(lasting_part)
 }
 
-// A number may have a unit, as 30s does, but 2fa_login is a name.
+fn has_digit(text: Str) -> Bool { text.bytes.any(byte => byte.is_digit()) }
+
+// 30s and 20270301_a3f9 count as numbers, but 2fa_login is a name.
 fn is_number(word: Str) -> Bool {
-  word.get(0) is some(first) and first.is_digit() and not word.has('_')
+  word.split('_').all(part => {
+    (part.get(0) is some(first) and first.is_digit())
+      or (is_hex(part, min_hex_digits) and has_digit(part))
+  })
 }
 
 // Keeps a name such as worker17 or build_a3f9c2e without its digits and ids, if any letter is left.

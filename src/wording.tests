@@ -11,6 +11,7 @@ test "numbers, addresses, hashes and dates are dropped" {
     "1.5s",
     "1_000",
     "fbadcae",
+    "20270301T0214_a3f9c2",
     "0x7ffe12ab",
     "10.0.3.17:5432",
     "c0ffee1",
