@@ -11,6 +11,13 @@
   from that job's sightings to be listed (see Other rules).
 - **Can a job run twice in a night?** Here it can't. A second row is refused, since nothing says
   which came first.
+- **Should a night in the future be refused?** Here it isn't, so a pass with a mistyped year counts
+  as a cure. Refusing it would make the report depend on the clock.
+- **Should a farm be able to say what's noise in its messages?** Here the rules are fixed. Random
+  names that aren't right after /tmp/, time zones and units that stand alone count as words, and can
+  split a fault. Names such as 7zip, ed25519 and dec don't, and so can join two.
+- **Should the list of hidings have a limit?** Here it has none (rule 7). For a job that never passes
+  and has a new error each night, it grows with the square of the nights.
 
 ## Rules that must always hold
 1. A fault is called fixed only after each job that it hit has got past the stage where it occurred.
@@ -32,6 +39,8 @@
   group for each stage.
 - A message with just the same words as an earlier one in its stage joins that one's group, even if
   one of the words is the name of either job.
+- A hash is four or more hex digits. It takes seven inside a name such as build_a3f9c2e, or if it's
+  all letters and no - or : joins it to a digit. The job's name is kept inside a longer name.
 - An error in the same stage is listed as hiding a fault only between two of its sightings in that
   job, or if it belongs to the same fault as the job's nearest failure before or after them.
 - Faults are numbered by the night, the stage and the job name in which they were first seen. More
@@ -40,4 +49,5 @@
 - One invalid row stops the command, with its line and no report.
 - A passed run that names a stage is invalid. A skipped or blocked run's stage and message are
   ignored, and so are extra columns and spaces around any cell but the message.
+- A file in which two columns have the same name is invalid, even if they're extra ones.
 - Bytes that aren't UTF-8 are read as U+FFFD. A job's name with that character in it is invalid.

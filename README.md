@@ -19,7 +19,7 @@ of CSV files, or from standard input, with a row for each job on each night:
 
 The status is `passed`, `failed`, `skipped` or `blocked`. A missing row is as good as a skipped one.
 The exit code is 0 for a report, whatever it finds, 1 for invalid results, 2 for a bad command line
-or an unreadable file, and 3 if output was lost.
+or an unreadable file, 3 if output was lost, and 141 if its reader went away, as with `| head`.
 
 ## Reading the report
 
@@ -60,11 +60,13 @@ These are three of the five faults in [the example's report](example/report.txt)
 - It was **hidden** if that job showed it both before and after, and didn't get past its stage in
   between. Otherwise it's **maybe hidden**. **In front of** lists the faults that it hid, or may
   have.
-- Long lists and messages are cut short. `--json` has them whole, with every failed run.
+- Long messages, and long lists of jobs, nights and wordings, are cut short. `--json` has them
+  whole, with every failed run.
 
 Two errors are similar if they're in the same stage, and 80% of all their words are in both.
-`--similarity PERCENT` changes that. Numbers, hashes, dates, temporary names and the job's own name
-don't count as words, so errors that differ only in a code such as 404 or 503 are grouped together.
+`--similarity PERCENT` changes that. Numbers, hashes, dates, the name after /tmp/ and the job's own
+name don't count as words, so errors that differ only in a code such as 404 or 503 are grouped
+together.
 
 ## What's proved, and what's tested
 
@@ -88,13 +90,16 @@ These are proved of the report that the command works out, for any runs. The cla
 Of the input, it's proved that each row that's accepted adds its own run and changes no other, and
 that a run only counts as passed or failed if its row says so.
 
+Of the grouping, it's proved that the same message in the same stage is always in one group,
+whichever jobs gave it, and that comparing two messages' words applies the percentage exactly.
+
 The proofs leave out how the files become rows, and stop before the report is written as text or
 JSON. They don't rule out a panic: indexes and arithmetic are checked at run time.
 
 Only tested:
 
-- Which failed runs make up one fault: which messages are similar, and where one fault ends and its
-  recurrence begins. The proofs would hold for any grouping within a stage.
+- Which failed runs make up one fault: what counts as a word, which group a new message joins, and
+  where one fault of a group ends and its recurrence begins.
 - "Same error as", "in front of", the totals, the order of the faults and of their other lists, that
   those have no repeats, and that errors in the same stage are otherwise left out of the hidings.
   Every field of a report is compared with a slow model.
