@@ -1,6 +1,6 @@
 #!/usr/bin/env python3
-"""Checks that an outage with a random name in each error is reported in a few seconds."""
-import os, random, subprocess
+"""Checks that outages with random names in their errors are reported in a few seconds."""
+import os, random, resource, subprocess
 
 JOBS, BAD_NIGHTS = 5000, 8
 rng = random.Random(1)
@@ -25,3 +25,49 @@ def report(errors, *options):
 evictions = [f"pod runner-{random_name()} was evicted from node" for _ in range(JOBS * BAD_NIGHTS)]
 text = report(evictions)
 assert text.startswith("39,275 faults in 50,000 runs of 5,000 jobs: 39,275 fixed.\n"), text[:100]
+
+
+def seconds_to_report(errors, similarity):
+    """Counts the processor's time, which a busy machine hardly changes."""
+    def used():
+        usage = resource.getrusage(resource.RUSAGE_CHILDREN)
+        return usage.ru_utime + usage.ru_stime
+
+    before = used()
+    report([" ".join(words) for words in errors], "--similarity", str(similarity))
+    return used() - before
+
+
+def check_outage(forms, similarity, is_mixed):
+    """Each form is the words that its errors share, and how many random names follow them."""
+    errors = [
+        words + [random_name() for _ in range(names)]
+        for words, names in forms
+        for _ in range(JOBS * 4 // len(forms))
+    ]
+    if is_mixed:
+        rng.shuffle(errors)
+
+    # Errors that share words should take about as long as ones that share none.
+    unrelated = [[random_name() + random_name() for _ in words] for words in errors]
+    taken, fair = seconds_to_report(errors, similarity), seconds_to_report(unrelated, similarity)
+    assert taken <= 4 * fair, (taken, fair, forms, similarity, is_mixed)
+
+
+def draw_forms():
+    """Draws up to four forms of one error, each of which leaves out some of its words."""
+    words = [random_name() for _ in range(rng.randint(3, 16))]
+    return [
+        (rng.sample(words, len(words) - rng.randint(0, 2)), rng.randint(1, 3))
+        for _ in range(rng.randint(1, 4))
+    ]
+
+
+for _ in range(12):
+    check_outage(draw_forms(), rng.choice([60, 75, 80, 80, 90, 100]), rng.random() < 0.5)
+
+# In the first, each shared word is in many shorter errors. In the second, the later errors are all
+# one fault, which comes after many longer ones.
+words = [random_name() for _ in range(12)]
+check_outage([(words[:6], 1), (words[1:7], 1), (words[:7], 1)], 80, False)
+check_outage([(words, 3), (words, 1)], 80, False)
