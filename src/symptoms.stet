@@ -73,13 +73,22 @@ data Symptom { stage: Stage, first_wording: Wording }
 type Catalog {
   similarity: Similarity,
   symptoms: List<Symptom> = [],
-  by_word: Map<(Stage, Text), List<Size>> = Map(),  // the symptoms whose first message has the word
+  by_word: Map<(Stage, Text), Listing> = Map(),
+  by_key_word: Map<(Stage, Text), List<Size>> = Map(),
   classified: Map<(Stage, List<Text>), Size> = Map(),
 }
-  claim every key, listed in @by_word {
-    every symptom in listed { is_in_stage(@symptoms, symptom, key.0) }
+  claim every key, listing in @by_word {
+    every _, listed in listing.by_size { are_in_stage(@symptoms, listed, key.0) }
   }
+  claim every key, listed in @by_key_word { are_in_stage(@symptoms, listed, key.0) }
   claim every key, symptom in @classified { is_in_stage(@symptoms, symptom, key.0) }
+
+// The symptoms whose first message has a certain word, by how many words that message has.
+data Listing { count: Size = 0, by_size: Map<Size, List<Size>> = Map() }
+
+spec fn are_in_stage(symptoms: [Symptom], listed: [Size], stage: Int) -> Bool {
+  every symptom in listed { is_in_stage(symptoms, symptom, stage) }
+}
 
 spec fn is_in_stage(symptoms: [Symptom], symptom: Int, stage: Int) -> Bool {
   0 <= symptom < symptoms.size and symptoms[symptom].stage == stage
@@ -102,7 +111,16 @@ fn Catalog.add(edit self, stage: Stage, wording: Wording) -> Size {
 
   symptom = @symptoms.size
   @symptoms.push(Symptom { stage, first_wording: wording })
-  for word in wording.words { @by_word.get_or_insert((stage, word), []).push(symptom) }
+  for word in @key_words(stage, wording) {
+    @by_key_word.get_or_insert((stage, word), []).push(symptom)
+  }
+
+  for word in wording.words {
+    edit listing = @by_word.get_or_insert((stage, word), Listing {})
+    listing.count += 1
+    listing.by_size.get_or_insert(wording.words.size, []).push(symptom)
+  }
+
   symptom
 }
 
@@ -112,29 +130,59 @@ fn Catalog.earliest_similar(self, stage: Stage, wording: Wording) -> Size? {
   // However many words a message has, it takes no more comparisons than trying every symptom would.
   claim are_similar.calls.size <= @symptoms.size
 
-  // A similar message lacks at most `may_lack` of these words. So it has one of any `may_lack + 1`
-  // of them, and looking up the rarest is enough.
-  may_lack = wording.words.size * (100 - @similarity) / 100
-  by_rarity = wording.words.sorted_by(word => @symptoms_with(stage, word).size)
-  var candidates = Set<Size>()
-  for word in by_rarity.first_items(may_lack + 1) {
-    invariant every symptom in candidates.keys() { is_in_stage(@symptoms, symptom, stage) }
-
-    for symptom in @symptoms_with(stage, word) { candidates.add(symptom) }
+  var earliest: Size? = none, tried = Set<Size>()
+  for listed in @candidates(stage, wording) {
+    for symptom in listed {
+      if earliest is some(found) and found <= symptom { break }
+      if tried.add(symptom)
+          and are_similar(@symptoms[symptom].first_wording, wording, @similarity) {
+        earliest = symptom
+      }
+    }
   }
 
-  proof pigeonhole_in_range(candidates.keys(), symptom => symptom, 0, @symptoms.size)
-  for at, symptom in candidates.keys().sorted() {
-    invariant are_similar.calls.size <= at
-
-    if are_similar(@symptoms[symptom].first_wording, wording, @similarity) { return symptom }
-  }
-
-  none
+  earliest
 }
 
-fn Catalog.symptoms_with(self, stage: Stage, word: Text) -> [Size] {
-  if @by_word.get((stage, word)) is some(symptoms) { symptoms } else { [] }
+// Every similar symptom is in one of these lists, each of which is in order. A symptom that's
+// longer than this message is found by this one's key words, and any other by its own.
+fn Catalog.candidates(self, stage: Stage, wording: Wording) -> List<[Size]> {
+  claim every listed in result { are_in_stage(@symptoms, listed, stage) }
+
+  var lists = List<[Size]>()
+  for word in wording.words {
+    if @by_key_word.get((stage, word)) is some(listed) { lists.push(listed) }
+  }
+
+  size = wording.words.size
+  for lacked, word in @key_words(stage, wording) {
+    listing = @by_word.get((stage, word)) else continue
+
+    // A symptom that has an earlier key word is already listed, so suppose that it lacks those.
+    for longer, listed in listing.by_size {
+      if size < longer and words_needed(size + longer, @similarity) <= size - lacked {
+        lists.push(listed)
+      }
+    }
+  }
+
+  lists
+}
+
+// Returns enough of the words that any similar message has one, unless it's shorter. The rarest are
+// chosen, so errors that are kept apart by their random names are looked up by those alone.
+fn Catalog.key_words(self, stage: Stage, wording: Wording) -> List<Text> {
+  size = wording.words.size
+  may_lack = size - words_needed(2 * size, @similarity)
+  var by_rarity = wording.words.sorted_by(word => @by_word.get((stage, word))?.count else 0)
+  by_rarity.truncate(may_lack + 1)
+  by_rarity
+}
+
+// Takes the sum of two messages' sizes, and returns the least `shared` for which
+// shared / (total - shared) reaches the percentage.
+fn words_needed(total: Int, similarity: Similarity) -> Int {
+  (total * similarity).ceil_div(100 + similarity)
 }
 
 spec fn in_both(a: [Text], b: [Text]) -> Int { a.count(word => b.has(word)) }
@@ -172,12 +220,11 @@ fn are_similar(a: Wording, b: Wording, similarity: Similarity) -> Bool {
     == (in_both(a.words, b.words) * 100
       >= (a.words.size + b.words.size - in_both(a.words, b.words)) * similarity)
 
-  // This is the least `shared` for which shared / (total - shared) reaches the percentage.
   total = a.words.size + b.words.size
-  var needed = (total * similarity).ceil_div(100 + similarity), in_a = 0, in_b = 0
+  var needed = words_needed(total, similarity), in_a = 0, in_b = 0
   while 0 < needed <= min(a.words.size - in_a, b.words.size - in_b) {
     invariant in_both(a.words[in_a..], b.words[in_b..]) - needed
-      == in_both(a.words, b.words) - (total * similarity).ceil_div(100 + similarity)
+      == in_both(a.words, b.words) - words_needed(total, similarity)
 
     proof the_least_word_decides(a.words[in_a..], b.words[in_b..])
     if a.words[in_a] < b.words[in_b] {

@@ -1,3 +1,5 @@
+import random
+
 // Groups errors that one job gave on successive nights, and returns each group's nights.
 fn grouped(errors: [(Stage, Text)], similarity: Similarity = 80) -> List<List<Int>> {
   sightings = List.filled_by(errors.size, night => {
@@ -70,4 +72,30 @@ test "the index agrees with trying every symptom" (samples: List<Sample>, simila
   })
 
   expect grouped(errors, similarity) == expected
+}
+
+// Each error leaves out some of the same words, and may add names that other errors seldom have.
+fn draw_error(edit rng: random.Rng, word_count: Int) -> Set<Text> {
+  var words = Set.of(List.filled_by(word_count, at => "x".repeat(at + 1)))
+  for _ in 0..rng.below(5) { _ = words.swap_remove("x".repeat(1 + rng.below(word_count))) }
+  for _ in 0..rng.below(5) { words.add("y".repeat(1 + rng.below(30))) }
+  words
+}
+
+test "the index agrees with trying every symptom, for errors with random names" (seed: u64) {
+  var rng = random.new(seed)
+  (word_count, similarity) = (1 + rng.below(20), 40 + rng.below(61))
+  errors = List.filled_by(40, _ => draw_error(edit rng, word_count))
+
+  var expected = List<List<Int>>()
+  for night, words in errors {
+    at = expected.find_where(nights => {
+      first = errors[nights[0]]
+      first.intersection(words).size * 100 >= first.union(words).size * similarity
+    })
+
+    if at is some(found) { expected[found].push(night) } else { expected.push([night]) }
+  }
+
+  expect grouped(errors.map(words => (0, words.keys().join(" "))), similarity) == expected
 }
