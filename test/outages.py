@@ -1,13 +1,14 @@
 #!/usr/bin/env python3
 """Checks that outages with random names in their errors are reported in a few seconds."""
-import os, random, resource, subprocess
+import itertools, os, random, resource, subprocess
 
 JOBS, BAD_NIGHTS = 5000, 8
+LETTERS = "ghjklmnpqrstvwxz"
 rng = random.Random(1)
 
 
 def random_name():
-    return "".join(rng.choices("ghjklmnpqrstvwxz", k=5))
+    return "".join(rng.choices(LETTERS, k=5))
 
 
 def report(errors, *options):
@@ -49,7 +50,8 @@ def check_outage(forms, similarity, is_mixed):
         rng.shuffle(errors)
 
     # Errors that share words should take about as long as ones that share none.
-    unrelated = [[random_name() + random_name() for _ in words] for words in errors]
+    unused = map("".join, itertools.product(LETTERS, repeat=5))
+    unrelated = [[next(unused) for _ in words] for words in errors]
     taken, fair = seconds_to_report(errors, similarity), seconds_to_report(unrelated, similarity)
     assert taken <= 4 * fair, (taken, fair, forms, similarity, is_mixed)
 
@@ -63,8 +65,10 @@ def draw_forms():
     ]
 
 
-for _ in range(12):
-    check_outage(draw_forms(), rng.choice([60, 75, 80, 80, 90, 100]), rng.random() < 0.5)
+similarities = [60, 75, 80, 80, 90, 100]
+drawn = [(draw_forms(), rng.choice(similarities), rng.random() < 0.5) for _ in range(20)]
+for outage in drawn:
+    check_outage(*outage)
 
 # In the first, each shared word is in many shorter errors. In the second, the later errors are all
 # one fault, which comes after many longer ones.
