@@ -1,23 +1,7 @@
 # Notes
 
 ## Open questions about the spec
-- **Whose run can show that a fault is fixed?** The spec says "a run". Here only the jobs that the
-  fault hit count, since most jobs pass whether it's there or not. It's *fixed* once all of them
-  have got past its stage. It's *probably fixed* once one of the last to show it has.
-- **Does another error in the same stage hide a fault?** The order within a stage is unknown, so
-  here it may. It's never a cure, and the report marks it "same stage".
-- **Should an error that isn't listed as hiding a fault still make it *hidden*?** Here it doesn't.
-  So a fault stays *open* if the only error since it was last seen is in the same stage, and too far
-  from that job's sightings to be listed (see Other rules).
-- **Can a job run twice in a night?** Here it can't. A second row is refused, since nothing says
-  which came first.
-- **Should a night in the future be refused?** Here it isn't, so a pass with a mistyped year counts
-  as a cure. Refusing it would make the report depend on the clock.
-- **Should a farm be able to say what's noise in its messages?** Here the rules are fixed. Random
-  names that aren't right after /tmp/, time zones and units that stand alone count as words, and can
-  split a fault. Names such as 7zip, ed25519 and dec don't, and so can join two.
-- **Should the list of hidings have a limit?** Here it has none (rule 7). For a job that never passes
-  and has a new error each night, it grows with the square of the nights.
+None.
 
 ## Rules that must always hold
 1. A fault is called fixed only after each job that it hit has got past the stage where it occurred.
@@ -30,8 +14,21 @@
 6. The order of the rows and files makes no difference to the report.
 7. A run that stopped in an earlier stage, when a fault may have been there in that job, is always
    shown as hiding it.
+8. Without `--ignore`, only the built-in rules say what's noise.
+9. Two errors in one stage that differ only in ignored names are always grouped together, whichever
+   jobs gave them and whatever the similarity.
+10. The order of the patterns makes no difference.
 
 ## Other rules
+- Only the jobs that a fault hit can show its cure, since most jobs pass whether it's there or not.
+- Another error in the same stage may hide a fault, since the order within a stage is unknown. It's
+  never a cure, and the report marks it "same stage".
+- An error that isn't listed as hiding a fault leaves it *open*, and not *hidden*.
+- A job has one run in a night. A second row is refused, since nothing says which came first.
+- A night in the future is accepted, so a pass with a mistyped year counts as a cure. The report
+  never depends on the clock.
+- The list of hidings has no limit (rule 7). For a job that never passes and has a new error each
+  night, it grows with the square of the nights.
 - Similar errors on two nights are separate faults if a job that failed that way on either night got
   past the stage in between, unless some job has the error before and after without getting past.
 - Messages are taken in order of night and then of job name, and each joins the earliest group whose
@@ -41,6 +38,12 @@
   one of the words is the name of either job.
 - A hash is four or more hex digits. It takes seven inside a name such as build_a3f9c2e, or if it's
   all letters and no - or : joins it to a digit. The job's name is kept inside a longer name.
+- Terminal codes, and /tmp/ with the name after it, are dropped before the patterns of `--ignore` are
+  tried. The job's own name and the other noise are dropped afterwards.
+- In a name or a pattern, as in a word, the digits are 0 to 9, and ß isn't the same as ss.
+- A pattern that begins or ends with a dot is accepted, but matches nothing, since no name does.
+- If `--ignore` is given several times, all of its patterns count. Its value may begin with a dash.
+- "Also worded" leaves out messages that differ only in ignored names or other noise.
 - An error in the same stage is listed as hiding a fault only between two of its sightings in that
   job, or if it belongs to the same fault as the job's nearest failure before or after them.
 - Faults are numbered by the night, the stage and the job name in which they were first seen. More
