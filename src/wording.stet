@@ -25,7 +25,7 @@ pub fn Wording.of(message: Str, job_name: Str) -> Wording {
 // This keeps the job's name, so it's the same in every job.
 pub fn Wording.with_names(message: Str) -> Wording { Wording.of(message, job_name: "") }
 
-fn is_word_char(c: Char) -> Bool {
+pub fn is_word_char(c: Char) -> Bool {
   unicode.is_letter(c)
     or c.is_digit()
     or c == '_'

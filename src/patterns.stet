@@ -1,0 +1,59 @@
+// The names that a farm says are noise in its messages, such as runner-*.
+import glob
+import unicode
+import ./wording
+
+pub type Patterns { caseless: List<Text> }
+
+pub table InvalidPattern | message: LogLine {
+  empty                  | "--ignore has an empty pattern"
+  bad_character          | "--ignore takes only letters, digits and _ - . * in a pattern"
+}
+
+// Reads any number of lists such as "runner-*, cet".
+pub fn Patterns.parse(lists: [Text]) -> Patterns {
+  var caseless = List<Text>()
+  for list in lists {
+    for pattern in list.split(',').map(piece => piece.trim()) {
+      if pattern.is_empty() { fail InvalidPattern.empty }
+      if not pattern.chars.all(c => c == '*' or is_name_char(c)) {
+        fail InvalidPattern.bad_character
+      }
+
+      caseless.push(without_case(pattern))
+    }
+  }
+
+  Patterns { caseless }
+}
+
+pub const no_patterns = Patterns { caseless: [] }
+
+pub fn Patterns.is_empty(self) -> Bool { @caseless.is_empty() }
+
+// Puts a space in place of each name that a pattern matches.
+pub fn Patterns.blank_out(self, message: Str) -> Text {
+  var kept = "", rest = message
+  while not rest.is_empty() {
+    // A name neither begins nor ends with a dot.
+    (gap, after_gap) = unicode.split_prefix_where(rest, c => c == '.' or not is_name_char(c))
+    (stretch, _) = unicode.split_prefix_where(after_gap, is_name_char)
+    name = stretch.trim_chars(".")
+    kept.add(gap)
+    kept.add(if @matches(name) { " " } else { name })
+    rest = after_gap[name.size..]
+  }
+
+  kept
+}
+
+fn Patterns.matches(self, name: Str) -> Bool {
+  // `parse` refuses ? and \, so * is the only character that's special here.
+  key = without_case(name)
+  not name.is_empty() and @caseless.any(pattern => glob.matches_wildcard(pattern, key))
+}
+
+fn is_name_char(c: Char) -> Bool { wording.is_word_char(c) or c is '-' | '.' }
+
+// Lower case alone has two forms of Σ, and would take the one before a * for the end of a word.
+fn without_case(text: Str) -> Text { unicode.fold_simple(unicode.lower(text)) }
