@@ -68,6 +68,21 @@ Two errors are similar if they're in the same stage, and 80% of all their words 
 name don't count as words, so errors that differ only in a code such as 404 or 503 are grouped
 together.
 
+## Naming your own noise
+
+If each error of an outage has a random name in it, as in `pod runner-xkqzp was evicted from node`,
+each may be a fault of its own. `--ignore PATTERNS` leaves such names out of the comparison:
+
+    tmp/faults --stages fetch,build,boot,test --ignore 'runner-*,*_build,cet' example/results.csv
+
+- A *name* is a longest stretch of letters of any alphabet (with their marks), digits, `_`, `-` and
+  `.`, less any dots at its two ends. One that a pattern matches counts as a space.
+- A pattern has to match the whole name. `*` stands for any characters or none, every other
+  character stands for itself, and case doesn't matter.
+- Commas separate the patterns, and spaces around each are dropped. One that's empty, or has a
+  character other than `*` and those of names, is a bad command line.
+- The report still shows messages as they were written.
+
 ## What's proved, and what's tested
 
 These are proved of the report that the command works out, for any runs. The claims are on

@@ -2,6 +2,7 @@
 // new fault.
 import ./jobs { Job, Stage }
 import ./nights { Night }
+import ./patterns { Patterns }
 import ./sightings { Sighting, Slot, Spell, failed_runs, is_history, mentions, spells_are_apart }
 import ./symptoms { Similarity }
 
@@ -16,7 +17,7 @@ pub fn Fault.first_seen(self) -> Night { @history[0].night }
 pub fn Fault.last_seen(self) -> Night { @history[@history.size - 1].night }
 
 // Returns the faults in order of the night, the stage and the job in which they were first seen.
-pub fn find_all(jobs: [Job], similarity: Similarity) -> List<Fault> {
+pub fn find_all(jobs: [Job], similarity: Similarity, ignored: Patterns) -> List<Fault> {
   // Every failed run is in exactly one fault's history, once, and no other run is in any.
   claim every slot: Slot {
     result.sum(fault => mentions(fault.history, slot)) == failed_runs(jobs, slot)
@@ -30,7 +31,7 @@ pub fn find_all(jobs: [Job], similarity: Similarity) -> List<Fault> {
     sightings.true_spells_are_apart(fault.history, jobs)
   }
 
-  groups = symptoms.group(sightings.find_all(jobs), jobs, similarity)
+  groups = symptoms.group(sightings.find_all(jobs), jobs, similarity, ignored)
   var found = List<Fault>()
   for symptom, group in groups {
     invariant every slot: Slot {

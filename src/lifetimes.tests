@@ -1,8 +1,9 @@
+import ./patterns { no_patterns }
 import ./sketches { farm }
 
 // The first fault in the second stage.
 fn fault_b(lines: [Text]) -> Fault {
-  found = faults.find_all(farm(lines), 80)
+  found = faults.find_all(farm(lines), 80, no_patterns)
   found.first_where(fault => fault.stage() == 1) else panic("the sketch has no b")
 }
 

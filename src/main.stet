@@ -3,6 +3,7 @@ import cli
 import io
 import json
 import system
+import ./patterns { Patterns }
 import ./report { Report }
 import ./results { Results }
 import ./stages { Stages }
@@ -15,11 +16,15 @@ data Options {
   files: List<cli.File>,        // the results, or standard input if there are none
   stages: Text,                 // the stages in order, as in fetch,build,test
   similarity: Similarity = 80,  // the share of their words that similar messages have in common
+  ignore: List<cli.AnyText>,    // names to ignore in messages, as in 'runner-*,cet' (* is any text)
   json: Bool,                   // print JSON, which lists every failed run
 }
 
 Options is cli.Cli {
-  files as "FILE", stages as "-s --stages NAMES", similarity as "--similarity PERCENT"
+  files as "FILE",
+  stages as "-s --stages NAMES",
+  similarity as "--similarity PERCENT",
+  ignore as "--ignore PATTERNS"
 }
 
 const exit_bad_results: u8 = 1
@@ -29,6 +34,10 @@ const exit_output_lost: u8 = 3
 fn main() -> u8 {
   options = cli.read<Options>("faults") catch e { return cli.report(e) }
   stages = Stages.parse(options.stages) catch e {
+    return cli.report(cli.invalid("faults", e.message))
+  }
+
+  ignored = Patterns.parse(options.ignore.map(list => list.text())) catch e {
     return cli.report(cli.invalid("faults", e.message))
   }
 
@@ -52,8 +61,13 @@ fn main() -> u8 {
     }
   }
 
-  findings = Report.of(results.into_jobs(), stages, options.similarity)
-  output = if options.json { "{json.encode(findings)}\n" } else { text_report.render(findings) }
+  findings = Report.of(results.into_jobs(), stages, options.similarity, ignored)
+  output = if options.json {
+    "{json.encode(findings)}\n"
+  } else {
+    text_report.render(findings, ignored)
+  }
+
   io.with_stdout(print => print(output)) catch e {
     return io.report(exit_output_lost, "faults: the output is incomplete: {e}")
   }

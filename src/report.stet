@@ -8,6 +8,7 @@ import ./hiding { Cover, Stop }
 import ./jobs { Job, are_in_name_order, is_evidence }
 import ./lifetimes { Bounds, Status }
 import ./nights { date }
+import ./patterns { Patterns }
 import ./sightings { Sighting, Slot, failed_runs, mentions }
 import ./stages { Stages }
 import ./symptoms { Similarity }
@@ -48,7 +49,7 @@ pub data Hiding {
 
 pub data FailedRun { night: Date, job: Text, message: Text }
 
-pub fn Report.of(jobs: [Job], stages: Stages, similarity: Similarity) -> Report {
+pub fn Report.of(jobs: [Job], stages: Stages, similarity: Similarity, ignored: Patterns) -> Report {
   proved require are_in_name_order(jobs)
 
   // Every failed run is listed exactly once, and nothing else is listed.
@@ -84,7 +85,7 @@ pub fn Report.of(jobs: [Job], stages: Stages, similarity: Similarity) -> Report 
     }
   }
 
-  found = faults.find_all(jobs, similarity)
+  found = faults.find_all(jobs, similarity, ignored)
   covers = hiding.find_all(found)
   links = find_links(found, covers)
 

@@ -1,5 +1,6 @@
 // Compares whole reports with a slow model, which reads a sketch directly.
 import random
+import ./patterns { no_patterns }
 import ./results { Results }
 import ./sketches { SimilarSketch, Sketch, farm, message_of, stage_of }
 
@@ -194,7 +195,7 @@ fn model_entry(
 
 // Whole entries are compared, so that a new field can't be left out.
 fn check_against_model(lines: [Text]) {
-  findings = Report.of(farm(lines), Stages.parse(stage_names), 80)
+  findings = Report.of(farm(lines), Stages.parse(stage_names), 80, no_patterns)
   expect findings.jobs == lines.size and findings.runs == cells_of(lines).size
 
   histories = model_faults(lines)
@@ -243,7 +244,7 @@ fn faults_from_csv(cells: [Cell], cut: Int = 0) -> List<Entry> {
   var results = Results()
   results.add_csv(csv_of(cells[..cut]), stages)
   results.add_csv(csv_of(cells[cut..]), stages)
-  Report.of(results.into_jobs(), stages, 80).faults
+  Report.of(results.into_jobs(), stages, 80, no_patterns).faults
 }
 
 fn check_without_skipped_runs(lines: [Text]) {
@@ -291,7 +292,8 @@ test "the night and then the job's name decide which similar error is first, in 
 
 test "a fault stays open if the only error since it was last seen isn't listed as hiding it" {
   (line, status) = each(("b-B", Status.hidden), ("baB", Status.open))
-  expect Report.of(farm([line, "-b-"]), Stages.parse(stage_names), 80).faults[0].status == status
+  expect Report.of(farm([line, "-b-"]), Stages.parse(stage_names), 80, no_patterns).faults[0].status
+    == status
 }
 
 test "the first and last dates that can be written are ordinary nights" {
@@ -301,7 +303,7 @@ test "the first and last dates that can be written are ordinary nights" {
     "night,job,status,stage,message\n0000-01-01,api,passed,,\n2027-03-01,api,failed,a,\n9999-12-31,api,passed,,\n",
     stages,
   )
-  possible = Report.of(results.into_jobs(), stages, 80).faults[0].possible
+  possible = Report.of(results.into_jobs(), stages, 80, no_patterns).faults[0].possible
   expect possible.first_night.earliest == Date.of(0, 1, 2)
   expect possible.last_night.latest == Date.of(9999, 12, 30)
 }

@@ -1,5 +1,6 @@
 // Groups failed runs by symptom: the same stage, and a similar message.
 import ./jobs { Job, Stage }
+import ./patterns { Patterns }
 import ./sightings { Sighting, Slot, are_in_order, is_history, mentions }
 import ./wording { Wording, are_ascending }
 
@@ -7,7 +8,12 @@ import ./wording { Wording, are_ascending }
 pub type Similarity = Int where 1 <= it <= 100
 
 // Returns the sightings of each symptom, in the order that they were given.
-pub fn group(sightings: [Sighting], jobs: [Job], similarity: Similarity) -> List<List<Sighting>> {
+pub fn group(
+  sightings: [Sighting],
+  jobs: [Job],
+  similarity: Similarity,
+  ignored: Patterns,
+) -> List<List<Sighting>> {
   proved require are_in_order(sightings)
   claim every each in result { is_history(each) }
   claim every each in result {
@@ -24,6 +30,21 @@ pub fn group(sightings: [Sighting], jobs: [Job], similarity: Similarity) -> List
       every a in each {
         every b in other {
           if a.stage == b.stage and a.message == b.message { i == j }
+        }
+      }
+    }
+  }
+
+  // Nor are two errors that have the same words once the ignored names are gone.
+  claim every i, each in result {
+    every j, other in result {
+      every a in each {
+        every b in other {
+          if a.stage == b.stage
+              and Wording.with_names(a.message, ignored).words
+                == Wording.with_names(b.message, ignored).words {
+            i == j
+          }
         }
       }
     }
@@ -48,15 +69,18 @@ pub fn group(sightings: [Sighting], jobs: [Job], similarity: Similarity) -> List
     invariant every key, known in by_message { is_in_stage(catalog.symptoms, known, key.0) }
     invariant every i in 0..groups.size {
       every member in groups[i] {
-        Wording.with_names(member.message) returns _
-          and by_message.get((member.stage, Wording.with_names(member.message).words)) == i
+        Wording.with_names(member.message, ignored) returns _
+          and by_message.get((member.stage, Wording.with_names(member.message, ignored).words)) == i
       }
     }
 
     // "No route to db" loses a word in the job db, so a message is classified only once.
-    as_written = Wording.with_names(sighting.message)
+    as_written = Wording.with_names(sighting.message, ignored)
     symptom = by_message.get_or_insert_by((sighting.stage, as_written.words), () => {
-      catalog.classify(sighting.stage, Wording.of(sighting.message, jobs[sighting.job].name))
+      catalog.classify(
+        sighting.stage,
+        Wording.of(sighting.message, jobs[sighting.job].name, ignored),
+      )
     })
 
     if symptom == groups.size { groups.push([]) }

@@ -1,4 +1,5 @@
 import random
+import ./patterns { no_patterns }
 
 // Groups errors that one job gave on successive nights, and returns each group's nights.
 fn grouped(errors: [(Stage, Text)], similarity: Similarity = 80) -> List<List<Int>> {
@@ -7,7 +8,8 @@ fn grouped(errors: [(Stage, Text)], similarity: Similarity = 80) -> List<List<In
     Sighting { job: 0, night, stage, message, clear_before: none, clear_after: none }
   })
 
-  group(sightings, [Job("api")], similarity).map(each => each.map(sighting => Int(sighting.night)))
+  group(sightings, [Job("api")], similarity, no_patterns)
+    .map(each => each.map(sighting => Int(sighting.night)))
 }
 
 test "messages that differ only in noise are one symptom, within a stage" {
@@ -44,7 +46,7 @@ test "messages that differ only in their own jobs' names are one symptom" {
     clear_after: none,
   })
 
-  expect group(sightings, jobs, 100).size == 1
+  expect group(sightings, jobs, 100, no_patterns).size == 1
 }
 
 type Word = disk | full | link | lost | slow | stuck
@@ -98,4 +100,33 @@ test "the index agrees with trying every symptom, for errors with random names" 
   }
 
   expect grouped(errors.map(words => (0, words.keys().join(" "))), similarity) == expected
+}
+
+// The jobs are named after words that the errors have, so each job sees an error differently.
+data Failure { job: Word, words: List<Word>, pod: List<Word> }
+
+test "errors that differ only in ignored names are one symptom, in any jobs" (
+  failures: List<Failure>,
+  similarity: Similarity,
+) {
+  jobs = Word.all.map(word => Job(word.name))
+  sightings = List.filled_by(failures.size, night => {
+    failure = failures[night]
+    pod = failure.pod.map(word => word.name).join("-")
+    Sighting {
+      job: Int(failure.job),
+      night,
+      stage: 0,
+      message: "pod-{pod}: {failure.words.map(word => word.name).join(" ")}",
+      clear_before: none,
+      clear_after: none,
+    }
+  })
+
+  var symptom_by_words = Map<List<Word>, Int>()
+  for symptom, members in group(sightings, jobs, similarity, Patterns.parse(["pod-*"])) {
+    for member in members {
+      expect symptom_by_words.get_or_insert(failures[member.night].words, symptom) == symptom
+    }
+  }
 }

@@ -2,17 +2,18 @@
 import printf
 import time { Date }
 import ./lifetimes { Status }
+import ./patterns { Patterns }
 import ./report { Entry, FailedRun, Hiding, Report, Window }
 import ./wording { Wording }
 
 const max_listed = 3
 const max_message_bytes = 200
 
-pub fn render(findings: Report) -> Text {
+pub fn render(findings: Report, ignored: Patterns) -> Text {
   var text = "{summary(findings)}\n"
   for entry in findings.faults {
     text.add("\n")
-    for line in entry_lines(entry) { text.add("{printf.replace_control_chars(line)}\n") }
+    for line in entry_lines(entry, ignored) { text.add("{printf.replace_control_chars(line)}\n") }
   }
 
   text
@@ -30,8 +31,8 @@ fn summary(findings: Report) -> Text {
   "{findings.faults.size.with_noun("fault")} in {scope}: {counts.join(", ")}."
 }
 
-fn entry_lines(entry: Entry) -> List<Text> {
-  messages = one_of_each_wording(entry.history)
+fn entry_lines(entry: Entry, ignored: Patterns) -> List<Text> {
+  messages = one_of_each_wording(entry.history, ignored)
   var lines: List<Text> = ["{entry.id} [{entry.status.label}] {entry.stage}: {messages[0]}"]
   for message in shortened(messages[1..]) { lines.push(field("also worded", message)) }
   if entry.recurrence_of is some(id) { lines.push(field("same error as", id)) }
@@ -60,11 +61,13 @@ fn hiding_line(hiding: Hiding) -> Text {
 }
 
 // Shows what was grouped as similar, leaving out messages that differ only in noise.
-fn one_of_each_wording(history: [FailedRun]) -> List<Text> {
+fn one_of_each_wording(history: [FailedRun], ignored: Patterns) -> List<Text> {
   var messages = Set<List<Text>>(), wordings = Set<List<Text>>(), shown = List<Text>()
   for run in history {
-    if not messages.add(Wording.with_names(run.message).words) { continue }
-    if wordings.add(Wording.of(run.message, run.job).words) { shown.push(one_line(run.message)) }
+    if not messages.add(Wording.with_names(run.message, ignored).words) { continue }
+    if wordings.add(Wording.of(run.message, run.job, ignored).words) {
+      shown.push(one_line(run.message))
+    }
   }
 
   shown

@@ -1,9 +1,10 @@
 import ./jobs { Job, Run }
+import ./patterns { no_patterns }
 import ./sketches { Sketch, farm }
 import ./stages { Stages }
 
 fn rendered(jobs: [Job]) -> Text {
-  render(Report.of(jobs, Stages.parse("fetch,build,test"), 80))
+  render(Report.of(jobs, Stages.parse("fetch,build,test"), 80, no_patterns), no_patterns)
 }
 
 // The report on a job that fails with each message in turn.
@@ -129,8 +130,8 @@ fn check_hidings(shown: [Text], hidings: [Hiding]) {
 }
 
 test "the text reads back as the report that it was made from" (sketch: Sketch) {
-  findings = Report.of(farm(sketch.lines()), Stages.parse("fetch,build,test"), 80)
-  text = render(findings)
+  findings = Report.of(farm(sketch.lines()), Stages.parse("fetch,build,test"), 80, no_patterns)
+  text = render(findings, no_patterns)
   paragraphs = text.split_text("\n\n").list()
   expect paragraphs.size == 1 + findings.faults.size
   for at, entry in findings.faults { check_paragraph(paragraphs[1 + at], entry) }

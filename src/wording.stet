@@ -1,5 +1,6 @@
 // Reduces an error message to the words that stay the same from one run to the next.
 import unicode
+import ./patterns { Patterns }
 
 // A message's lasting words, in lower case, sorted and with no repeats.
 pub type Wording { pub readonly words: List<Text> }
@@ -11,10 +12,9 @@ pub spec fn are_ascending(words: [Text]) -> Bool {
   }
 }
 
-pub fn Wording.of(message: Str, job_name: Str) -> Wording {
-  // Temporary names go first, since they may have the job's name in them.
-  plain = without_temporary_names(unicode.lower(without_colors(message)))
-  text = without_name(plain, unicode.lower(job_name))
+pub fn Wording.of(message: Str, job_name: Str, ignored: Patterns) -> Wording {
+  // Temporary and ignored names go first, since they may have the job's name in them.
+  text = without_name(plain_text(message, ignored), unicode.lower(job_name))
   compounds = unicode.split_where(text, c => not is_word_char(c) and not is_joiner(c))
   var words = compounds.flat_map(lasting_words)
   words.sort()
@@ -23,7 +23,18 @@ pub fn Wording.of(message: Str, job_name: Str) -> Wording {
 }
 
 // This keeps the job's name, so it's the same in every job.
-pub fn Wording.with_names(message: Str) -> Wording { Wording.of(message, job_name: "") }
+pub fn Wording.with_names(message: Str, ignored: Patterns) -> Wording {
+  Wording.of(message, "", ignored)
+}
+
+// The message in lower case, without its terminal codes, temporary names and ignored names.
+fn plain_text(message: Str, ignored: Patterns) -> Text {
+  uncolored = without_colors(message)
+  if ignored.is_empty() { return without_temporary_names(unicode.lower(uncolored)) }
+
+  // The lower case of Σ depends on the letters near it, so an ignored name has to be gone by then.
+  unicode.lower(ignored.blank_out(without_temporary_names(uncolored.lower_ascii())))
+}
 
 pub fn is_word_char(c: Char) -> Bool {
   unicode.is_letter(c)

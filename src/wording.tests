@@ -1,4 +1,6 @@
-fn words(message: Str) -> Text { Wording.of(message, "api-arm").words.join(" ") }
+import ./patterns { no_patterns }
+
+fn words(message: Str) -> Text { Wording.of(message, "api-arm", no_patterns).words.join(" ") }
 
 test "case, order, punctuation and repeats are forgotten" {
   expect words("No space: NO  space left!") == "left no space"
@@ -43,7 +45,7 @@ expect words("\u{1b}[1;31m\u{1b}[Kerror\u{1b}[0m: oops\u{1b}[") == "error oops"
 expect words(each("", "137", " ... ", "___", "\u{26a0}\u{fe0f}")) == ""
 
 test "any message has a wording" (message: Text, job_name: Text) {
-  expect Wording.of(message, job_name).words.all(word => not word.is_empty())
+  expect Wording.of(message, job_name, no_patterns).words.all(word => not word.is_empty())
 }
 
 test "the job's own name is dropped in any case" { expect words("API-ARM crashed") == "crashed" }
@@ -63,7 +65,8 @@ table Piece  | text: Str {
 
 test "no change of case, in a message or its job's name, changes a wording" (pieces: List<Piece>) {
   message = pieces.map(piece => piece.text).join("")
-  expect Wording.of(message.upper_ascii(), "api-ARM") == Wording.of(message, "api-arm")
+  expect Wording.of(message.upper_ascii(), "api-ARM", no_patterns)
+    == Wording.of(message, "api-arm", no_patterns)
 }
 
 test "no temporary name changes a wording" (pieces: List<Piece>) {
@@ -123,4 +126,30 @@ test "no weekday or month is a word, in full or cut short" {
 test "no terminal code changes a wording" {
   start = each("[", "[0", "[1;31", "[38:5:196", "[?25", "[>4;2", "[2 ", "(", ")")
   expect words("no \u{1b}{start}{each("m", "B", "l", "@", "~")}space") == "no space"
+}
+
+fn words_ignoring(list: Str, message: Str) -> Text {
+  Wording.of(message, "api-arm", Patterns.parse([list])).words.join(" ")
+}
+
+test "terminal codes and temporary names are dropped before the patterns are tried" {
+  expect words_ignoring("runner-*", "no \u{1b}[1mrunner-\u{1b}[0mxkq") == "no"
+  expect words_ignoring("tmp", "no {each("/tmp/", "/TMP/")}Xqzz/out") == "no out"
+}
+
+test "the job's name and the other noise are dropped after the patterns are tried" {
+  expect words_ignoring("api-*,7-*,mon-*", "no api-arm-xkq 7-zip mon-ami") == "no"
+  expect words_ignoring("worker", "API-ARM: worker17 lost 0x7f on Monday") == "lost on worker"
+}
+
+test "an ignored name counts as a space, whatever is beside it" {
+  before = each("", "lost ", "ΟΔΟΣ:", "4372:", "a/..", "‘")
+  after = each("", " lost", ":Σ", ":feed", "../a", "’")
+  name = each("Runner-xkq", "runner-", "runner-7", "7_build", "api-arm_build", "узел.a_build")
+  expect words_ignoring("runner-*,*_build", "{before}{name}{after}") == words("{before} {after}")
+}
+
+test "a pattern that matches nothing changes no wording" (pieces: List<Piece>) {
+  message = "Größe /tmp/x/{pieces.map(piece => piece.text).join("")}"
+  expect words_ignoring("runner-*", message) == words(message)
 }

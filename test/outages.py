@@ -26,6 +26,9 @@ def report(errors, *options):
 evictions = [f"pod runner-{random_name()} was evicted from node" for _ in range(JOBS * BAD_NIGHTS)]
 text = report(evictions)
 assert text.startswith("39,275 faults in 50,000 runs of 5,000 jobs: 39,275 fixed.\n"), text[:100]
+text = report(evictions, "--ignore", "runner-*")
+assert text.startswith("1 fault in 50,000 runs of 5,000 jobs: 1 fixed.\n"), text[:100]
+assert "also worded" not in text, text
 
 
 def seconds_to_report(errors, similarity):
