@@ -53,6 +53,11 @@ fn Patterns.matches(self, name: Str) -> Bool {
   not name.is_empty() and @caseless.any(pattern => glob.matches_wildcard(pattern, key))
 }
 
+pub proof fn order_makes_no_difference(a: Patterns, b: Patterns, name: Str) {
+  require is_permutation(a.caseless, b.caseless)
+  claim a.matches(name) == b.matches(name)
+}
+
 fn is_name_char(c: Char) -> Bool { wording.is_word_char(c) or c is '-' | '.' }
 
 // Lower case alone has two forms of Σ, and would take the one before a * for the end of a word.

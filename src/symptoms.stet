@@ -156,12 +156,18 @@ fn Catalog.earliest_similar(self, stage: Stage, wording: Wording) -> Size? {
 
   var earliest: Size? = none, tried = Set<Size>()
   for listed in @candidates(stage, wording) {
+    invariant are_similar.calls.size <= tried.size
+    invariant every symptom in tried.keys() { is_in_stage(@symptoms, symptom, stage) }
+
     for symptom in listed {
+      invariant are_similar.calls.size <= tried.size
+      invariant every other in tried.keys() { is_in_stage(@symptoms, other, stage) }
+
       if earliest is some(found) and found <= symptom { break }
-      if tried.add(symptom)
-          and are_similar(@symptoms[symptom].first_wording, wording, @similarity) {
-        earliest = symptom
-      }
+      if not tried.add(symptom) { continue }
+
+      proof pigeonhole_in_range(tried.keys(), other => other, 0, @symptoms.size)
+      if are_similar(@symptoms[symptom].first_wording, wording, @similarity) { earliest = symptom }
     }
   }
 
