@@ -83,6 +83,13 @@ each may be a fault of its own. `--ignore PATTERNS` leaves such names out of the
   character other than `*` and those of names, is a bad command line.
 - The report still shows messages as they were written.
 
+## Speed
+
+An outage of 40,000 errors that each have a random name takes under a second, even without
+`--ignore`. Grouping is slow for very many different errors that are all made from the same few
+words, where the time grows with the square of their number: 40,000 errors of 20 words drawn from
+300 take about a minute.
+
 ## What's proved, and what's tested
 
 These are proved of the report that the command works out, for any runs. The claims are on
@@ -106,15 +113,19 @@ Of the input, it's proved that each row that's accepted adds its own run and cha
 that a run only counts as passed or failed if its row says so.
 
 Of the grouping, it's proved that the same message in the same stage is always in one group,
-whichever jobs gave it, and that comparing two messages' words applies the percentage exactly.
+whichever jobs gave it and whatever the similarity. So are two that are left with the same words
+once the ignored names and the other noise are gone, counting the job's name as a word. It's also
+proved that comparing two messages' words applies the percentage exactly, and that the order of the
+patterns can't change whether a name matches.
 
 The proofs leave out how the files become rows, and stop before the report is written as text or
 JSON. They don't rule out a panic: indexes and arithmetic are checked at run time.
 
 Only tested:
 
-- Which failed runs make up one fault: what counts as a word, which group a new message joins, and
-  where one fault of a group ends and its recurrence begins.
+- Which failed runs make up one fault: what counts as a word or a name, which names a pattern
+  matches, which group a new message joins, and where one fault of a group ends and its recurrence
+  begins.
 - "Same error as", "in front of", the totals, the order of the faults and of their other lists, that
   those have no repeats, and that errors in the same stage are otherwise left out of the hidings.
   Every field of a report is compared with a slow model.
@@ -124,3 +135,4 @@ Only tested:
   blocked rows are deleted, even where the first of several similar messages decides the groups.
 - That faults planted in a simulated year of 5,000 jobs are found again, with their true nights
   inside the reported ones. Those 1.8 million runs take about 3 seconds and 300 MB.
+- That outages with random names, in many shapes, take about as long as errors that share no words.
