@@ -18,6 +18,10 @@ None.
 9. Two errors in one stage that differ only in ignored names are always grouped together, whichever
    jobs gave them and whatever the similarity.
 10. The order of the patterns makes no difference.
+11. A briefing accounts for every fault exactly once, and never leaves out one that's open, hidden,
+    seen after its night or changed in status.
+12. Skipped and blocked rows, and the order of the rows, make no difference to a briefing.
+13. Without `--since`, the report and its JSON have no trace of a briefing.
 
 ## Other rules
 - Only the jobs that a fault hit can show its cure, since most jobs pass whether it's there or not.
@@ -54,3 +58,10 @@ None.
   ignored, and so are extra columns and spaces around any cell but the message.
 - A file in which two columns have the same name is invalid, even if they're extra ones.
 - Bytes that aren't UTF-8 are read as U+FFFD. A job's name with that character in it is invalid.
+- A briefing's "was" repeats what the report on that night would have said. If later results join two
+  faults, it gives the status of the later one, so a fault that's open can be marked "was fixed".
+- The 30 nights of a flaky error are calendar dates, and don't depend on `--since`. A run with a
+  mistyped year in the future moves them.
+- A job with no earlier run wasn't uncovered, so a fault whose first night has one never says
+  "uncovered from".
+- "Holds up" and "waits on" can name a fault that's only counted, as flaky or left out.
