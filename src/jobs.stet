@@ -26,6 +26,11 @@ pub fn Job.add(edit self, take run: Run) -> Bool {
   true
 }
 
+// The job as it was known after that night.
+pub fn Job.up_to(self, last: Night) -> Job {
+  Job { name: @name, runs: @runs[..@runs.partition_point(run => run.night <= last)] }
+}
+
 // No name is repeated, so a name in the report means one job.
 pub spec fn are_in_name_order(jobs: [Job]) -> Bool {
   every i in 0..jobs.size {

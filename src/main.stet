@@ -3,11 +3,14 @@ import cli
 import io
 import json
 import system
+import time { Date }
+import ./briefing { Briefing }
 import ./patterns { Patterns }
 import ./report { Report }
 import ./results { Results }
 import ./stages { Stages }
 import ./symptoms { Similarity }
+import ./text_briefing
 import ./text_report
 
 // Turns nightly test results into the lifetimes of separate faults. The results are CSV, with the
@@ -17,6 +20,7 @@ data Options {
   stages: Text,                 // the stages in order, as in fetch,build,test
   similarity: Similarity = 80,  // the share of their words that similar messages have in common
   ignore: List<cli.AnyText>,    // names to ignore in messages, as in 'runner-*,cet' (* is any text)
+  since: Date?,                 // print a briefing: what to mend, and what changed after this date
   json: Bool,                   // print JSON, which lists every failed run
 }
 
@@ -24,7 +28,8 @@ Options is cli.Cli {
   files as "FILE",
   stages as "-s --stages NAMES",
   similarity as "--similarity PERCENT",
-  ignore as "--ignore PATTERNS"
+  ignore as "--ignore PATTERNS",
+  since as "--since NIGHT"
 }
 
 const exit_bad_results: u8 = 1
@@ -61,8 +66,12 @@ fn main() -> u8 {
     }
   }
 
-  findings = Report.of(results.into_jobs(), stages, options.similarity, ignored)
-  output = if options.json {
+  jobs = results.into_jobs()
+  findings = Report.of(jobs, stages, options.similarity, ignored)
+  output = if options.since is some(since) {
+    news = Briefing.of(findings, since, jobs, stages, options.similarity, ignored)
+    text_briefing.render(news, findings)
+  } else if options.json {
     "{json.encode(findings)}\n"
   } else {
     text_report.render(findings, ignored)

@@ -340,3 +340,71 @@ test "the help describes --ignore" with scenarios {
     expect run_command("--help").stdout.contains("--ignore PATTERNS")
   })
 }
+
+fn check_briefing(options: Str, rows: Str, expected: Str) {
+  with_tool(() => {
+    expect run_command("--stages fetch,build,boot,test {options}", input: "{header}{rows}\n")
+      == CommandResult { stdout: "{expected}\n" }
+  })
+}
+
+test "a night that isn't a date exits with 2, and names --since" with scenarios {
+  night = each("2027-02-30", "", "yesterday", "2027-3-5", "2027-03-05T06:00:00Z", "-1")
+  with_tool(() => {
+    ran = run_command("--stages test --since '{night}'", input: "{header}2027-03-01,a,passed,,\n")
+    expect ran.exit_code == 2 and ran.stdout == "" and ran.stderr.contains("--since")
+  })
+}
+
+test "the help describes --since" with scenarios {
+  with_tool(() => {
+    expect run_command("--help").stdout.contains("--since NIGHT")
+  })
+}
+
+test "there's a briefing for any night, even with no results" with scenarios {
+  night = each("0000-01-01", "2027-03-01", "9999-12-31")
+  check_briefing("--since {night}", "", "Since {night}: 0 to mend, 0 flaky, 0 cured, 0 left out.")
+}
+
+test "--similarity and --ignore also decide what a fault was" with scenarios {
+  // Without the option, the second error would be a fault of its own, and already fixed.
+  rows = """
+    2027-03-01,a,failed,boot,pod runner-xkqzp was evicted
+    2027-03-01,b,failed,boot,pod runner-ghwvt was evicted
+    2027-03-02,b,passed,,
+    2027-03-03,a,passed,,
+    """
+
+  expected = """
+    Since 2027-03-02: 0 to mend, 0 flaky, 1 cured, 0 left out.
+
+    Cured
+    F1 [fixed] boot: pod runner-xkqzp was evicted
+        seen           2027-03-01, in 2 runs of a, b
+        first night    2027-03-01 or earlier
+        news           was probably fixed
+    """
+
+  option = each("--similarity 60", "--ignore 'runner-*'")
+  check_briefing("--since 2027-03-02 {option}", rows, expected)
+}
+
+test "a briefing after the last results is one line" with scenarios {
+  rows = """
+    2027-03-01,a,passed,,
+    2027-03-01,b,failed,boot,kernel panic
+    2027-03-02,a,failed,test,checkout is broken
+    2027-03-02,b,passed,,
+    2027-03-03,a,passed,,
+    2027-03-03,b,passed,,
+    2027-03-04,a,skipped,,
+    2027-03-04,b,blocked,,
+    """
+
+  expected = """
+    Since 2027-04-01: 0 to mend, 0 flaky, 0 cured, 2 left out.
+    """
+
+  check_briefing("--since 2027-04-01", rows, expected)
+}

@@ -32,6 +32,8 @@ pub data Entry {
 
 pub Entry is Json { writes_null = true }
 
+pub fn Entry.last_run(self) -> read FailedRun { @history[@history.size - 1] }
+
 // The first and the last night on which a fault was there.
 pub data Lifetime { first_night: Window, last_night: Window }
 
@@ -159,6 +161,19 @@ fn fault_id(position: Int) -> Text {
   claim is_id_of(result, position)
 
   "F{position + 1}"
+}
+
+// Takes an id that's in the report.
+pub fn position_of(id: Str) -> Int { (id[1..].to_int() else panic("an id is F and a number")) - 1 }
+
+// The position of the fault that holds each failed run, by the run's job and night.
+pub fn Report.faults_by_run(self) -> Map<(Text, Date), Size> {
+  var holders = Map<(Text, Date), Size>()
+  for at, entry in @faults {
+    for run in entry.history { holders[(run.job, run.night)] = at }
+  }
+
+  holders
 }
 
 fn describe(

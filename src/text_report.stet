@@ -33,14 +33,12 @@ fn summary(findings: Report) -> Text {
 
 fn entry_lines(entry: Entry, ignored: Patterns) -> List<Text> {
   messages = one_of_each_wording(entry.history, ignored)
-  var lines: List<Text> = ["{entry.id} [{entry.status.label}] {entry.stage}: {messages[0]}"]
+  var lines: List<Text> = [heading(entry)]
   for message in shortened(messages[1..]) { lines.push(field("also worded", message)) }
   if entry.recurrence_of is some(id) { lines.push(field("same error as", id)) }
 
-  nights = night_ranges(entry.history.map(run => run.night))
-  runs = entry.history.size.with_noun("run")
-  lines.push(field("seen", "{nights}, in {runs} of {job_list(entry.jobs)}"))
-  lines.push(field("first night", estimate(entry.possible.first_night, entry.likely.first_night)))
+  lines.push(seen_line(entry))
+  lines.push(first_night_line(entry))
   lines.push(field("last night", estimate(entry.possible.last_night, entry.likely.last_night)))
 
   for hiding in entry.hidden_behind { lines.push(hiding_line(hiding)) }
@@ -52,7 +50,20 @@ fn entry_lines(entry: Entry, ignored: Patterns) -> List<Text> {
   lines
 }
 
-fn field(label: Str, value: Str) -> Text { "    {label.pad_end(15)}{value}" }
+pub fn heading(entry: Entry) -> Text {
+  "{entry.id} [{entry.status.label}] {entry.stage}: {one_line(entry.history[0].message)}"
+}
+
+pub fn seen_line(entry: Entry) -> Text {
+  nights = night_ranges(entry.history.map(run => run.night))
+  field("seen", "{nights}, in {entry.history.size.with_noun("run")} of {job_list(entry.jobs)}")
+}
+
+pub fn first_night_line(entry: Entry) -> Text {
+  field("first night", estimate(entry.possible.first_night, entry.likely.first_night))
+}
+
+pub fn field(label: Str, value: Str) -> Text { "    {label.pad_end(15)}{value}" }
 
 fn hiding_line(hiding: Hiding) -> Text {
   label = if hiding.is_certain { "hidden" } else { "maybe hidden" }

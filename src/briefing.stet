@@ -1,0 +1,71 @@
+// Sorts a report's faults for someone who has already read about the nights up to a certain one.
+import time { Date }
+import ./jobs { Job, are_in_name_order }
+import ./lifetimes { Status }
+import ./patterns { Patterns }
+import ./report { Entry, Report }
+import ./stages { Stages }
+import ./symptoms { Similarity }
+
+// Faults are named by their ids in the report.
+pub data Briefing { since: Date, to_mend: List<News>, cured: List<News>, left_out: List<Text> }
+
+pub data News {
+  fault: Text,
+  change: Change,
+  was: Status?,  // none if it's new or back
+}
+
+pub type Change = new | back | unchanged | changed
+
+// `findings` is the report that the last four arguments give.
+pub fn Briefing.of(
+  findings: Report,
+  since: Date,
+  jobs: [Job],
+  stages: Stages,
+  similarity: Similarity,
+  ignored: Patterns,
+) -> Briefing {
+  proved require are_in_name_order(jobs)
+
+  earlier = Report.of(jobs.map(job => job.up_to(since.day_number())), stages, similarity, ignored)
+  statuses = earlier_statuses(findings, earlier, since)
+
+  var to_mend = List<News>(), cured = List<News>(), left_out = List<Text>()
+  for at, entry in findings.faults {
+    news = News { fault: entry.id, change: change_of(entry, statuses[at]), was: statuses[at] }
+    match section_of(entry, news, since) {
+      :to_mend => to_mend.push(news)
+      :cured => cured.push(news)
+      :left_out => left_out.push(entry.id)
+    }
+  }
+
+  Briefing { since, to_mend, cured, left_out }
+}
+
+// What each fault was. Later results can join faults and renumber them, so one is found in the
+// earlier report by its last failed run of those nights.
+fn earlier_statuses(findings: Report, earlier: Report, since: Date) -> List<Status?> {
+  holders = earlier.faults_by_run()
+  findings.faults.map(entry => {
+    run = try entry.history.last_where(run => run.night <= since)
+    holder = holders.get((run.job, run.night)) else panic("every failed run is in a history")
+    some(earlier.faults[holder].status)
+  })
+}
+
+fn change_of(entry: Entry, was: Status?) -> Change {
+  match was {
+    none => if entry.recurrence_of is none { :new } else { :back }
+    some(status) => if status == entry.status { :unchanged } else { :changed }
+  }
+}
+
+type Section = to_mend | cured | left_out
+
+fn section_of(entry: Entry, news: News, since: Date) -> Section {
+  if entry.status is :open | :hidden { return :to_mend }
+  if entry.last_run().night > since or news.was != entry.status { :cured } else { :left_out }
+}

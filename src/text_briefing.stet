@@ -1,0 +1,40 @@
+// Lays out a briefing for a person to read, with some of the report's own lines.
+import printf
+import ./briefing { Briefing, News }
+import ./report { Report, position_of }
+import ./text_report { field, first_night_line, heading, seen_line }
+
+pub fn render(brief: Briefing, findings: Report) -> Text {
+  "{summary(brief)}\n"
+    + section("To mend", brief.to_mend.flat_map(news => entry_lines(news, findings)))
+    + section("Cured", brief.cured.flat_map(news => entry_lines(news, findings)))
+}
+
+fn summary(brief: Briefing) -> Text {
+  counts = [
+    "{brief.to_mend.size.with_commas()} to mend",
+    "0 flaky",
+    "{brief.cured.size.with_commas()} cured",
+    "{brief.left_out.size.with_commas()} left out",
+  ]
+
+  "Since {brief.since}: {counts.join(", ")}."
+}
+
+fn section(title: Str, lines: [Text]) -> Text {
+  if lines.is_empty() { return "" }
+
+  var text = "\n{title}\n"
+  for line in lines { text.add("{printf.replace_control_chars(line)}\n") }
+  text
+}
+
+fn entry_lines(news: News, findings: Report) -> List<Text> {
+  entry = findings.faults[position_of(news.fault)]
+  [heading(entry), seen_line(entry), first_night_line(entry), field("news", change_text(news))]
+}
+
+fn change_text(news: News) -> Text {
+  was = news.was else return news.change.name
+  if news.change is :unchanged { "still {was.label}" } else { "was {was.label}" }
+}
