@@ -1,5 +1,6 @@
 // Sorts a report's faults for someone who has already read about the nights up to a certain one.
 import time { Date }
+import ./flakiness
 import ./jobs { Job, are_in_name_order }
 import ./lifetimes { Status }
 import ./patterns { Patterns }
@@ -8,15 +9,25 @@ import ./stages { Stages }
 import ./symptoms { Similarity }
 
 // Faults are named by their ids in the report.
-pub data Briefing { since: Date, to_mend: List<News>, cured: List<News>, left_out: List<Text> }
+pub data Briefing {
+  since: Date,
+  to_mend: List<News>,
+  flaky: List<FlakyError>,
+  cured: List<News>,
+  left_out: List<Text>,
+}
 
 pub data News {
   fault: Text,
   change: Change,
   was: Status?,  // none if it's new or back
+  is_flaky: Bool,
 }
 
 pub type Change = new | back | unchanged | changed
+
+// An error's faults that aren't to mend, with the stage and first message of the latest of them.
+pub data FlakyError { stage: Text, message: Text, latest: Text, faults: List<Text> }
 
 // `findings` is the report that the last four arguments give.
 pub fn Briefing.of(
@@ -31,18 +42,40 @@ pub fn Briefing.of(
 
   earlier = Report.of(jobs.map(job => job.up_to(since.day_number())), stages, similarity, ignored)
   statuses = earlier_statuses(findings, earlier, since)
+  errors = flakiness.flaky_errors(findings.faults, jobs)
 
   var to_mend = List<News>(), cured = List<News>(), left_out = List<Text>()
+  var flaky_by_error = Map<Size?, List<Size>>()
   for at, entry in findings.faults {
-    news = News { fault: entry.id, change: change_of(entry, statuses[at]), was: statuses[at] }
+    news = News {
+      fault: entry.id,
+      change: change_of(entry, statuses[at]),
+      was: statuses[at],
+      is_flaky: errors[at] is not none,
+    }
+
     match section_of(entry, news, since) {
       :to_mend => to_mend.push(news)
+      :flaky => flaky_by_error.get_or_insert(errors[at], []).push(at)
       :cured => cured.push(news)
       :left_out => left_out.push(entry.id)
     }
   }
 
-  Briefing { since, to_mend, cured, left_out }
+  flaky = flaky_by_error.values()
+    .sorted_by(positions => (-positions.size, positions[positions.size - 1]))
+    .map(positions => flaky_error(positions, findings.faults))
+  Briefing { since, to_mend, flaky, cured, left_out }
+}
+
+fn flaky_error(positions: [Size], faults: [Entry]) -> FlakyError {
+  latest = faults[positions[positions.size - 1]]
+  FlakyError {
+    stage: latest.stage,
+    message: latest.history[0].message,
+    latest: latest.id,
+    faults: positions.map(at => faults[at].id),
+  }
 }
 
 // What each fault was. Later results can join faults and renumber them, so one is found in the
@@ -63,9 +96,10 @@ fn change_of(entry: Entry, was: Status?) -> Change {
   }
 }
 
-type Section = to_mend | cured | left_out
+type Section = to_mend | flaky | cured | left_out
 
 fn section_of(entry: Entry, news: News, since: Date) -> Section {
   if entry.status is :open | :hidden { return :to_mend }
+  if news.is_flaky { return :flaky }
   if entry.last_run().night > since or news.was != entry.status { :cured } else { :left_out }
 }

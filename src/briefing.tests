@@ -2,7 +2,7 @@
 // faults from reports, which have a model of their own, and reads the rest from the sketch.
 import ./nights { date }
 import ./patterns { no_patterns }
-import ./sketches { SimilarSketch, Sketch, farm }
+import ./sketches { SimilarSketch, Sketch, farm, message_of }
 
 fn report_of(lines: [Text]) -> Report {
   Report.of(farm(lines), Stages.parse("a,b,c"), 80, no_patterns)
@@ -12,7 +12,42 @@ fn briefing_of(lines: [Text], since: Int) -> Briefing {
   Briefing.of(report_of(lines), date(since), farm(lines), Stages.parse("a,b,c"), 80, no_patterns)
 }
 
-fn model_news(entry: Entry, earlier: Report, since: Date) -> News {
+fn is_run(symbol: u8) -> Bool { symbol is not '-' | '!' }
+
+// The faults that are linked to this one, directly or through others, and itself.
+fn model_error(entry: Entry, faults: [Entry]) -> List<Entry> {
+  var ids = Set.of([entry.id])
+  for other in faults.reversed() + faults {
+    if other.recurrence_of is some(previous) and (ids.has(previous) or ids.has(other.id)) {
+      ids.extend([previous, other.id])
+    }
+  }
+
+  faults.filter(other => ids.has(other.id))
+}
+
+fn model_is_flaky(entry: Entry, faults: [Entry], lines: [Text]) -> Bool {
+  latest = lines.map(line => line.bytes.find_last_where(is_run) else -1).max() else -1
+  recent = List.filled_by(30, back => date(latest - back))
+  model_error(entry, faults).count(other => recent.has(other.history.reversed()[0].night)) >= 3
+}
+
+fn model_flaky_errors(flaky: [Entry], faults: [Entry]) -> List<FlakyError> {
+  var errors = List<FlakyError>()
+  for count in reverse 1..flaky.size + 1 {
+    for entry in flaky {
+      ids = model_error(entry, faults).filter(other => flaky.has(other)).map(other => other.id)
+      if ids.size != count or ids.last() != entry.id { continue }
+
+      message = entry.history[0].message
+      errors.push(FlakyError { stage: entry.stage, message, latest: entry.id, faults: ids })
+    }
+  }
+
+  errors
+}
+
+fn model_news(entry: Entry, faults: [Entry], earlier: Report, since: Date, lines: [Text]) -> News {
   read_about = entry.history.filter(run => run.night <= since)
   was = earlier.faults.first_where(
     other => read_about.last() is some(run) and other.history.has(run)
@@ -28,25 +63,30 @@ fn model_news(entry: Entry, earlier: Report, since: Date) -> News {
       :changed
     },
     was,
+    is_flaky: model_is_flaky(entry, faults, lines),
   }
 }
 
 fn model_briefing(lines: [Text], since: Int) -> Briefing {
   faults = report_of(lines).faults
   earlier = report_of(lines.map(line => "{line.first_bytes(max(since + 1, 0))}"))
-  news = Map.of(faults, entry => (entry.id, model_news(entry, earlier, date(since))))
+  news = Map.of(faults, entry => (entry.id, model_news(entry, faults, earlier, date(since), lines)))
 
   to_mend = faults.filter(entry => entry.status == :open or entry.status == :hidden)
+  flaky = faults.filter(entry => not to_mend.has(entry) and news[entry.id].is_flaky)
   cured = faults.filter(entry => {
-    not to_mend.has(entry)
+    not (to_mend + flaky).has(entry)
       and (entry.history.any(run => run.night > date(since)) or news[entry.id].was != entry.status)
   })
 
   Briefing {
     since: date(since),
     to_mend: to_mend.map(entry => news[entry.id]),
+    flaky: model_flaky_errors(flaky, faults),
     cured: cured.map(entry => news[entry.id]),
-    left_out: faults.filter(entry => not (to_mend + cured).has(entry)).map(entry => entry.id),
+    left_out: faults
+      .filter(entry => not (to_mend + flaky + cured).has(entry))
+      .map(entry => entry.id),
   }
 }
 
@@ -62,6 +102,28 @@ test "a briefing agrees with the model" (sketch: Sketch, choice: u8) {
 
 test "a briefing of similar errors agrees with the model" (sketch: SimilarSketch, choice: u8) {
   check_against_model(sketch.lines(), choice)
+}
+
+// A pause of about a month puts some of the earlier faults too far back to make an error flaky.
+test "a briefing agrees with the model after a pause" (sketch: Sketch, choice: u8, pause: u8) {
+  check_against_model(sketch.lines().map(line => "{line}{"-".repeat(pause % 32)}c.."), choice)
+}
+
+test "an error is flaky if three faults were last seen in the 30 nights up to the latest run" {
+  (gap, is_flaky) = each((24, true), (25, false))
+  line = "bb.b.b{"!".repeat(gap)}.{"-".repeat(each(0, 40))}"
+  expect briefing_of([line], each(-1, 3, 99)).flaky.size == if is_flaky { 1 } else { 0 }
+}
+
+test "a flaky error's line is about its latest fault that isn't to mend" {
+  expect briefing_of(["x.yx.x"], 0).flaky
+    == [FlakyError { stage: "b", message: message_of('y'), latest: "F2", faults: ["F1", "F2"] }]
+}
+
+test "flaky errors with as many faults go by their latest numbers" {
+  expect briefing_of(["b.b.b.b.b.b.b.", "a.a.-----a.---", "-c.c.c.-------"], 0).flaky
+      .map(error => (error.stage, error.latest))
+    == [("b", "F13"), ("c", "F8"), ("a", "F11")]
 }
 
 test "a fault that later results join was what its later part was" {

@@ -26,6 +26,11 @@ pub fn Job.add(edit self, take run: Run) -> Bool {
   true
 }
 
+// Leaves out skipped and blocked runs.
+pub fn Job.latest_run(self) -> read Run? { @runs.last_where(run => run.took_place()) }
+
+fn Run.took_place(self) -> Bool { @outcome is :passed | :failed(_, _) }
+
 // The job as it was known after that night.
 pub fn Job.up_to(self, last: Night) -> Job {
   Job { name: @name, runs: @runs[..@runs.partition_point(run => run.night <= last)] }

@@ -408,3 +408,50 @@ test "a briefing after the last results is one line" with scenarios {
 
   check_briefing("--since 2027-04-01", rows, expected)
 }
+
+test "a flaky error takes one line of the briefing, with its older faults" with scenarios {
+  rows = """
+    2027-02-28,a,failed,test,race lost
+    2027-03-01,a,passed,,
+    2027-03-01,b,failed,test,deadlock in queue
+    2027-03-02,a,failed,test,race lost
+    2027-03-02,b,passed,,
+    2027-03-02,c,failed,test,leak in image cache
+    2027-03-03,a,passed,,
+    2027-03-03,b,failed,test,deadlock in queue
+    2027-03-03,c,passed,,
+    2027-03-04,a,failed,test,race lost
+    2027-03-04,b,passed,,
+    2027-03-04,c,failed,test,leak in image cache
+    2027-03-05,a,passed,,
+    2027-03-05,c,passed,,
+    2027-03-29,a,passed,,
+    2027-03-29,b,passed,,
+    2027-03-29,c,failed,test,leak in image cache
+    2027-03-30,a,failed,test,race lost
+    2027-03-30,b,failed,test,deadlock in queue
+    2027-03-30,c,passed,,
+    2027-03-31,a,passed,,
+    2027-03-31,b,passed,,
+    2027-03-31,c,passed,,
+    2027-04-01,a,skipped,,
+    2027-04-01,b,skipped,,
+    2027-04-01,c,blocked,,
+    """
+
+  expected = """
+    Since 2027-03-30: 0 to mend, 7 flaky, 1 cured, 2 left out.
+
+    Flaky
+    test: race lost (4 faults, latest F9)
+    test: leak in image cache (3 faults, latest F8)
+
+    Cured
+    F10 [fixed] test: deadlock in queue
+        seen           2027-03-30, in 1 run of b
+        first night    2027-03-30
+        news           was open
+    """
+
+  check_briefing("--since 2027-03-30", rows, expected)
+}

@@ -1,19 +1,20 @@
 // Lays out a briefing for a person to read, with some of the report's own lines.
 import printf
-import ./briefing { Briefing, News }
+import ./briefing { Briefing, FlakyError, News }
 import ./report { Report, position_of }
-import ./text_report { field, first_night_line, heading, seen_line }
+import ./text_report { field, first_night_line, heading, one_line, seen_line }
 
 pub fn render(brief: Briefing, findings: Report) -> Text {
   "{summary(brief)}\n"
     + section("To mend", brief.to_mend.flat_map(news => entry_lines(news, findings)))
+    + section("Flaky", brief.flaky.map(flaky_line))
     + section("Cured", brief.cured.flat_map(news => entry_lines(news, findings)))
 }
 
 fn summary(brief: Briefing) -> Text {
   counts = [
     "{brief.to_mend.size.with_commas()} to mend",
-    "0 flaky",
+    "{brief.flaky.sum(error => error.faults.size).with_commas()} flaky",
     "{brief.cured.size.with_commas()} cured",
     "{brief.left_out.size.with_commas()} left out",
   ]
@@ -29,9 +30,20 @@ fn section(title: Str, lines: [Text]) -> Text {
   text
 }
 
+fn flaky_line(error: FlakyError) -> Text {
+  count = error.faults.size.with_noun("fault")
+  "{error.stage}: {one_line(error.message)} ({count}, latest {error.latest})"
+}
+
 fn entry_lines(news: News, findings: Report) -> List<Text> {
   entry = findings.faults[position_of(news.fault)]
-  [heading(entry), seen_line(entry), first_night_line(entry), field("news", change_text(news))]
+  [heading(entry), seen_line(entry), first_night_line(entry), field("news", news_text(news))]
+}
+
+fn news_text(news: News) -> Text {
+  var parts: List<Text> = [change_text(news)]
+  if news.is_flaky { parts.push("flaky") }
+  parts.join("; ")
 }
 
 fn change_text(news: News) -> Text {

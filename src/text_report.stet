@@ -84,7 +84,7 @@ fn one_of_each_wording(history: [FailedRun], ignored: Patterns) -> List<Text> {
   shown
 }
 
-fn one_line(message: Str) -> Text {
+pub fn one_line(message: Str) -> Text {
   line = wording.without_colors(message).words().list().join(" ")
   if line.is_empty() { return "(no message)" }
   if line.size > max_message_bytes { "{line.first_bytes(max_message_bytes)}..." } else { line }
