@@ -1,10 +1,11 @@
 // Sorts a report's faults for someone who has already read about the nights up to a certain one.
 import time { Date }
+import ./blocking
 import ./flakiness
 import ./jobs { Job, are_in_name_order }
 import ./lifetimes { Status }
 import ./patterns { Patterns }
-import ./report { Entry, Report }
+import ./report { Entry, Report, fault_id }
 import ./stages { Stages }
 import ./symptoms { Similarity }
 
@@ -22,6 +23,9 @@ pub data News {
   change: Change,
   was: Status?,  // none if it's new or back
   is_flaky: Bool,
+  stops: List<Text>,     // the jobs whose latest run it failed
+  holds_up: List<Text>,  // the other faults that await a job which it stops
+  waits_on: List<Text>,  // the other faults that stop a job which it awaits
 }
 
 pub type Change = new | back | unchanged | changed
@@ -43,6 +47,8 @@ pub fn Briefing.of(
   earlier = Report.of(jobs.map(job => job.up_to(since.day_number())), stages, similarity, ignored)
   statuses = earlier_statuses(findings, earlier, since)
   errors = flakiness.flaky_errors(findings.faults, jobs)
+  holders = findings.faults_by_run()
+  blocks = blocking.find_all(findings.faults, holders, jobs)
 
   var to_mend = List<News>(), cured = List<News>(), left_out = List<Text>()
   var flaky_by_error = Map<Size?, List<Size>>()
@@ -52,6 +58,9 @@ pub fn Briefing.of(
       change: change_of(entry, statuses[at]),
       was: statuses[at],
       is_flaky: errors[at] is not none,
+      stops: blocks[at].stops,
+      holds_up: blocks[at].holds_up.map(fault_id),
+      waits_on: blocks[at].waits_on.map(fault_id),
     }
 
     match section_of(entry, news, since) {
@@ -62,6 +71,7 @@ pub fn Briefing.of(
     }
   }
 
+  to_mend.sort_by(news => -news.stops.size)
   flaky = flaky_by_error.values()
     .sorted_by(positions => (-positions.size, positions[positions.size - 1]))
     .map(positions => flaky_error(positions, findings.faults))

@@ -36,7 +36,7 @@ fn model_flaky_errors(flaky: [Entry], faults: [Entry]) -> List<FlakyError> {
   var errors = List<FlakyError>()
   for count in reverse 1..flaky.size + 1 {
     for entry in flaky {
-      ids = model_error(entry, faults).filter(other => flaky.has(other)).map(other => other.id)
+      ids = ids_of(model_error(entry, faults).filter(other => flaky.has(other)))
       if ids.size != count or ids.last() != entry.id { continue }
 
       message = entry.history[0].message
@@ -46,6 +46,27 @@ fn model_flaky_errors(flaky: [Entry], faults: [Entry]) -> List<FlakyError> {
 
   errors
 }
+
+fn Entry.has_run(self, job: Int, night: Int) -> Bool {
+  @history.any(run => run.job == "job{job}" and run.night == date(night))
+}
+
+fn model_stops(entry: Entry, lines: [Text]) -> List<Text> {
+  var names = List<Text>()
+  for job, line in lines {
+    if line.bytes.find_last_where(is_run) is some(night) and entry.has_run(job, night) {
+      names.push("job{job}")
+    }
+  }
+
+  names
+}
+
+fn model_holds_up(stopper: Entry, waiter: Entry, lines: [Text]) -> Bool {
+  stopper != waiter and model_stops(stopper, lines).any(name => waiter.awaiting.has(name))
+}
+
+fn ids_of(faults: [Entry]) -> List<Text> { faults.map(entry => entry.id) }
 
 fn model_news(entry: Entry, faults: [Entry], earlier: Report, since: Date, lines: [Text]) -> News {
   read_about = entry.history.filter(run => run.night <= since)
@@ -64,6 +85,9 @@ fn model_news(entry: Entry, faults: [Entry], earlier: Report, since: Date, lines
     },
     was,
     is_flaky: model_is_flaky(entry, faults, lines),
+    stops: model_stops(entry, lines),
+    holds_up: ids_of(faults.filter(other => model_holds_up(entry, other, lines))),
+    waits_on: ids_of(faults.filter(other => model_holds_up(other, entry, lines))),
   }
 }
 
@@ -81,12 +105,12 @@ fn model_briefing(lines: [Text], since: Int) -> Briefing {
 
   Briefing {
     since: date(since),
-    to_mend: to_mend.map(entry => news[entry.id]),
+    to_mend: [3, 2, 1, 0].flat_map(count => {
+      to_mend.map(entry => news[entry.id]).filter(each => each.stops.size == count)
+    }),
     flaky: model_flaky_errors(flaky, faults),
     cured: cured.map(entry => news[entry.id]),
-    left_out: faults
-      .filter(entry => not (to_mend + flaky + cured).has(entry))
-      .map(entry => entry.id),
+    left_out: ids_of(faults.filter(entry => not (to_mend + flaky + cured).has(entry))),
   }
 }
 

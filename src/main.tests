@@ -455,3 +455,136 @@ test "a flaky error takes one line of the briefing, with its older faults" with 
 
   check_briefing("--since 2027-03-30", rows, expected)
 }
+
+test "a flaky fault that's open is to mend" with scenarios {
+  rows = """
+    2027-03-01,a,failed,test,race lost
+    2027-03-01,b,failed,test,deadlock in queue
+    2027-03-01,c,passed,,
+    2027-03-02,a,passed,,
+    2027-03-02,b,passed,,
+    2027-03-02,c,passed,,
+    2027-03-03,a,failed,test,race lost
+    2027-03-03,b,failed,test,deadlock in queue
+    2027-03-03,c,passed,,
+    2027-03-04,a,passed,,
+    2027-03-04,b,passed,,
+    2027-03-04,c,passed,,
+    2027-03-05,a,failed,test,race lost
+    2027-03-05,b,failed,test,deadlock in queue
+    2027-03-05,c,failed,test,login is refused
+    2027-03-06,a,passed,,
+    2027-03-06,b,passed,,
+    2027-03-06,c,passed,,
+    2027-03-07,a,failed,test,race lost
+    2027-03-07,b,passed,,
+    2027-03-07,c,passed,,
+    """
+
+  expected = """
+    Since 2027-03-04: 1 to mend, 6 flaky, 1 cured, 0 left out.
+
+    To mend
+    F8 [open] test: race lost
+        seen           2027-03-07, in 1 run of a
+        first night    2027-03-07
+        news           back; flaky; stops 1 job
+
+    Flaky
+    test: race lost (3 faults, latest F5)
+    test: deadlock in queue (3 faults, latest F6)
+
+    Cured
+    F7 [fixed] test: login is refused
+        seen           2027-03-05, in 1 run of c
+        first night    2027-03-05
+        news           new
+    """
+
+  check_briefing("--since 2027-03-04", rows, expected)
+}
+
+test "a fault that later results join is still what its last run's fault was" with scenarios {
+  rows = """
+    2027-03-01,a,failed,test,checkout is broken
+    2027-03-01,b,failed,test,checkout is broken
+    2027-03-02,a,passed,,
+    2027-03-02,b,failed,boot,kernel panic
+    2027-03-03,a,failed,test,checkout is broken
+    2027-03-03,b,failed,boot,kernel panic
+    2027-03-04,a,skipped,,
+    2027-03-04,b,failed,boot,kernel panic
+    2027-03-05,a,skipped,,
+    2027-03-05,b,failed,test,checkout is broken
+    """
+
+  expected = """
+    Since 2027-03-03: 1 to mend, 0 flaky, 1 cured, 0 left out.
+
+    To mend
+    F1 [open] test: checkout is broken
+        seen           2027-03-01, 2027-03-03, 2027-03-05, in 4 runs of a, b
+        first night    2027-03-01 or earlier
+        news           still open; stops 2 jobs
+
+    Cured
+    F2 [fixed] boot: kernel panic
+        seen           2027-03-02 to 2027-03-04, in 3 runs of b
+        first night    2027-03-02
+        news           was open
+    """
+
+  check_briefing("--since 2027-03-03", rows, expected)
+}
+
+test "a briefing applies --ignore, and cuts a long list of faults short" with scenarios {
+  rows = """
+    2027-03-01,a,passed,,
+    2027-03-01,b,passed,,
+    2027-03-01,c,passed,,
+    2027-03-01,d,passed,,
+    2027-03-01,e,passed,,
+    2027-03-02,a,failed,test,checkout is broken
+    2027-03-02,b,failed,test,leak in image cache
+    2027-03-02,c,failed,test,deadlock in queue
+    2027-03-02,d,failed,test,login is refused
+    2027-03-02,e,failed,test,search is empty
+    2027-03-03,a,failed,boot,pod runner-xkqzp was evicted
+    2027-03-03,b,failed,boot,pod runner-ghwvt was evicted
+    2027-03-03,c,failed,boot,pod runner-mnrsz was evicted
+    2027-03-03,d,failed,boot,pod runner-qqlph was evicted
+    2027-03-03,e,failed,boot,pod runner-zzwtk was evicted
+    """
+
+  expected = """
+    Since 2027-03-02: 6 to mend, 0 flaky, 0 cured, 0 left out.
+
+    To mend
+    F6 [open] boot: pod runner-xkqzp was evicted
+        seen           2027-03-03, in 5 runs of a, b, c, and 2 more
+        first night    2027-03-03
+        news           new; stops 5 jobs; holds up F1, F2, F3, and 2 more
+    F1 [hidden] test: checkout is broken
+        seen           2027-03-02, in 1 run of a
+        first night    2027-03-02
+        news           was open; waits on F6
+    F2 [hidden] test: leak in image cache
+        seen           2027-03-02, in 1 run of b
+        first night    2027-03-02
+        news           was open; waits on F6
+    F3 [hidden] test: deadlock in queue
+        seen           2027-03-02, in 1 run of c
+        first night    2027-03-02
+        news           was open; waits on F6
+    F4 [hidden] test: login is refused
+        seen           2027-03-02, in 1 run of d
+        first night    2027-03-02
+        news           was open; waits on F6
+    F5 [hidden] test: search is empty
+        seen           2027-03-02, in 1 run of e
+        first night    2027-03-02
+        news           was open; waits on F6
+    """
+
+  check_briefing("--since 2027-03-02 --ignore 'runner-*'", rows, expected)
+}

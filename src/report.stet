@@ -157,7 +157,7 @@ fn find_links(found: [Fault], covers: [List<Cover>]) -> List<Links> {
   links
 }
 
-fn fault_id(position: Int) -> Text {
+pub fn fault_id(position: Int) -> Text {
   claim is_id_of(result, position)
 
   "F{position + 1}"
@@ -327,7 +327,7 @@ fn job_names(positions: [Size], jobs: [Job]) -> List<Text> {
   sorted_unique(positions).map(position => jobs[position].name)
 }
 
-fn sorted_unique<T: Ordered + Equal + Copy>(items: [T]) -> List<T> {
+pub fn sorted_unique<T: Ordered + Equal + Copy>(items: [T]) -> List<T> {
   claim every item in items { result.has(item) }
   claim every item in result { items.has(item) }
 

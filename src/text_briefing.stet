@@ -2,7 +2,7 @@
 import printf
 import ./briefing { Briefing, FlakyError, News }
 import ./report { Report, position_of }
-import ./text_report { field, first_night_line, heading, one_line, seen_line }
+import ./text_report { field, first_night_line, heading, one_line, seen_line, short_list }
 
 pub fn render(brief: Briefing, findings: Report) -> Text {
   "{summary(brief)}\n"
@@ -43,6 +43,9 @@ fn entry_lines(news: News, findings: Report) -> List<Text> {
 fn news_text(news: News) -> Text {
   var parts: List<Text> = [change_text(news)]
   if news.is_flaky { parts.push("flaky") }
+  if not news.stops.is_empty() { parts.push("stops {news.stops.size.with_noun("job")}") }
+  if not news.holds_up.is_empty() { parts.push("holds up {short_list(news.holds_up)}") }
+  if not news.waits_on.is_empty() { parts.push("waits on {short_list(news.waits_on)}") }
   parts.join("; ")
 }
 

@@ -44,7 +44,7 @@ fn entry_lines(entry: Entry, ignored: Patterns) -> List<Text> {
   for hiding in entry.hidden_behind { lines.push(hiding_line(hiding)) }
   if not entry.hides.is_empty() { lines.push(field("in front of", entry.hides.join(", "))) }
   if not entry.awaiting.is_empty() {
-    lines.push(field("awaiting", "a run past {entry.stage} in {job_list(entry.awaiting)}"))
+    lines.push(field("awaiting", "a run past {entry.stage} in {short_list(entry.awaiting)}"))
   }
 
   lines
@@ -56,7 +56,7 @@ pub fn heading(entry: Entry) -> Text {
 
 pub fn seen_line(entry: Entry) -> Text {
   nights = night_ranges(entry.history.map(run => run.night))
-  field("seen", "{nights}, in {entry.history.size.with_noun("run")} of {job_list(entry.jobs)}")
+  field("seen", "{nights}, in {entry.history.size.with_noun("run")} of {short_list(entry.jobs)}")
 }
 
 pub fn first_night_line(entry: Entry) -> Text {
@@ -68,7 +68,7 @@ pub fn field(label: Str, value: Str) -> Text { "    {label.pad_end(15)}{value}" 
 fn hiding_line(hiding: Hiding) -> Text {
   label = if hiding.is_certain { "hidden" } else { "maybe hidden" }
   hider = if hiding.is_same_stage { "{hiding.fault} (same stage)" } else { hiding.fault }
-  field(label, "behind {hider} on {night_ranges(hiding.nights)}, in {job_list(hiding.jobs)}")
+  field(label, "behind {hider} on {night_ranges(hiding.nights)}, in {short_list(hiding.jobs)}")
 }
 
 // Shows what was grouped as similar, leaving out messages that differ only in noise.
@@ -90,7 +90,7 @@ pub fn one_line(message: Str) -> Text {
   if line.size > max_message_bytes { "{line.first_bytes(max_message_bytes)}..." } else { line }
 }
 
-fn job_list(names: [Text]) -> Text { shortened(names).join(", ") }
+pub fn short_list(names: [Text]) -> Text { shortened(names).join(", ") }
 
 fn shortened(items: [Text]) -> List<Text> {
   var shown = copy items.first_items(max_listed)

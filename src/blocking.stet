@@ -1,0 +1,29 @@
+// Finds which faults stand in the way of which jobs, and so of one another.
+import time { Date }
+import ./jobs { Job }
+import ./nights { date }
+import ./report { Entry, sorted_unique }
+
+// Each list is in order, and faults are given by their positions.
+pub data Blocking { stops: List<Text> = [], holds_up: List<Size> = [], waits_on: List<Size> = [] }
+
+// Returns one for each fault. `holders` has the fault of each failed run, by job and night.
+pub fn find_all(faults: [Entry], holders: Map<(Text, Date), Size>, jobs: [Job]) -> List<Blocking> {
+  var found = List.filled(faults.size, Blocking {}), stopped_by = Map<Text, Size>()
+  for job in jobs {
+    run = job.latest_run() else continue
+    stopper = holders.get((job.name, date(run.night))) else continue
+    stopped_by[job.name] = stopper
+    found[stopper].stops.push(job.name)
+  }
+
+  for at, entry in faults {
+    for stopper in sorted_unique(entry.awaiting.filter_map(name => stopped_by.get(name))) {
+      if stopper == at { continue }
+      found[at].waits_on.push(stopper)
+      found[stopper].holds_up.push(at)
+    }
+  }
+
+  found
+}
