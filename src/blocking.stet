@@ -1,6 +1,6 @@
 // Finds which faults stand in the way of which jobs, and so of one another.
 import time { Date }
-import ./jobs { Job }
+import ./jobs { Job, Stage }
 import ./nights { date }
 import ./report { Entry, sorted_unique }
 
@@ -26,4 +26,24 @@ pub fn find_all(faults: [Entry], holders: Map<(Text, Date), Size>, jobs: [Job]) 
   }
 
   found
+}
+
+// The faults that had stopped the jobs of this one's first night, in its stage or an earlier one.
+// It's empty unless that goes for the previous run of all those jobs, which are in order of name.
+pub fn uncovered_from(
+  entry: Entry,
+  stage: Stage,
+  holders: Map<(Text, Date), Size>,
+  jobs: [Job],
+) -> List<Size> {
+  var stoppers = List<Size>()
+  for seen in entry.history {
+    if seen.night != entry.history[0].night { break }
+    job = jobs[jobs.partition_point(other => other.name < seen.job)]
+    previous = job.run_before(seen.night.day_number()) else return []
+    if previous.gets_past(stage) { return [] }
+    stoppers.push(holders[(job.name, date(previous.night))])
+  }
+
+  sorted_unique(stoppers)
 }

@@ -23,9 +23,10 @@ pub data News {
   change: Change,
   was: Status?,  // none if it's new or back
   is_flaky: Bool,
-  stops: List<Text>,     // the jobs whose latest run it failed
-  holds_up: List<Text>,  // the other faults that await a job which it stops
-  waits_on: List<Text>,  // the other faults that stop a job which it awaits
+  uncovered_from: List<Text>,  // empty unless it's new or back
+  stops: List<Text>,           // the jobs whose latest run it failed
+  holds_up: List<Text>,        // the other faults that await a job which it stops
+  waits_on: List<Text>,        // the other faults that stop a job which it awaits
 }
 
 pub type Change = new | back | unchanged | changed
@@ -45,24 +46,13 @@ pub fn Briefing.of(
   proved require are_in_name_order(jobs)
 
   earlier = Report.of(jobs.map(job => job.up_to(since.day_number())), stages, similarity, ignored)
-  statuses = earlier_statuses(findings, earlier, since)
   errors = flakiness.flaky_errors(findings.faults, jobs)
-  holders = findings.faults_by_run()
-  blocks = blocking.find_all(findings.faults, holders, jobs)
+  all_news = gather_news(findings, earlier_statuses(findings, earlier, since), errors, jobs, stages)
 
   var to_mend = List<News>(), cured = List<News>(), left_out = List<Text>()
   var flaky_by_error = Map<Size?, List<Size>>()
   for at, entry in findings.faults {
-    news = News {
-      fault: entry.id,
-      change: change_of(entry, statuses[at]),
-      was: statuses[at],
-      is_flaky: errors[at] is not none,
-      stops: blocks[at].stops,
-      holds_up: blocks[at].holds_up.map(fault_id),
-      waits_on: blocks[at].waits_on.map(fault_id),
-    }
-
+    news = all_news[at]
     match section_of(entry, news, since) {
       :to_mend => to_mend.push(news)
       :flaky => flaky_by_error.get_or_insert(errors[at], []).push(at)
@@ -76,6 +66,38 @@ pub fn Briefing.of(
     .sorted_by(positions => (-positions.size, positions[positions.size - 1]))
     .map(positions => flaky_error(positions, findings.faults))
   Briefing { since, to_mend, flaky, cured, left_out }
+}
+
+// `statuses` says what each fault was, and `errors` which flaky error it belongs to.
+fn gather_news(
+  findings: Report,
+  statuses: [Status?],
+  errors: [Size?],
+  jobs: [Job],
+  stages: Stages,
+) -> List<News> {
+  holders = findings.faults_by_run()
+  blocks = blocking.find_all(findings.faults, holders, jobs)
+  List.filled_by(findings.faults.size, at => {
+    (entry, was) = (findings.faults[at], statuses[at])
+    stage = stages.find(entry.stage) else panic("a fault is in one of the stages")
+    uncovered_from = if was is none {
+      blocking.uncovered_from(entry, stage, holders, jobs)
+    } else {
+      []
+    }
+
+    News {
+      fault: entry.id,
+      change: change_of(entry, was),
+      was,
+      is_flaky: errors[at] is not none,
+      uncovered_from: uncovered_from.map(fault_id),
+      stops: blocks[at].stops,
+      holds_up: blocks[at].holds_up.map(fault_id),
+      waits_on: blocks[at].waits_on.map(fault_id),
+    }
+  })
 }
 
 fn flaky_error(positions: [Size], faults: [Entry]) -> FlakyError {
@@ -94,8 +116,7 @@ fn earlier_statuses(findings: Report, earlier: Report, since: Date) -> List<Stat
   holders = earlier.faults_by_run()
   findings.faults.map(entry => {
     run = try entry.history.last_where(run => run.night <= since)
-    holder = holders.get((run.job, run.night)) else panic("every failed run is in a history")
-    some(earlier.faults[holder].status)
+    some(earlier.faults[holders[(run.job, run.night)]].status)
   })
 }
 

@@ -2,7 +2,7 @@
 // faults from reports, which have a model of their own, and reads the rest from the sketch.
 import ./nights { date }
 import ./patterns { no_patterns }
-import ./sketches { SimilarSketch, Sketch, farm, message_of }
+import ./sketches { SimilarSketch, Sketch, farm, message_of, stage_of }
 
 fn report_of(lines: [Text]) -> Report {
   Report.of(farm(lines), Stages.parse("a,b,c"), 80, no_patterns)
@@ -68,6 +68,19 @@ fn model_holds_up(stopper: Entry, waiter: Entry, lines: [Text]) -> Bool {
 
 fn ids_of(faults: [Entry]) -> List<Text> { faults.map(entry => entry.id) }
 
+fn model_uncovered_from(entry: Entry, faults: [Entry], lines: [Text]) -> List<Text> {
+  first = entry.history[0].night.day_number()
+  var previous_runs = List<(Int, Int)>()
+  for job, line in lines {
+    if not entry.has_run(job, first) { continue }
+    night = line.bytes[..first].find_last_where(is_run) else return []
+    if line[night] == '.' or stage_of(line[night]) > stage_of(line[first]) { return [] }
+    previous_runs.push((job, night))
+  }
+
+  ids_of(faults.filter(other => previous_runs.any(((job, night)) => other.has_run(job, night))))
+}
+
 fn model_news(entry: Entry, faults: [Entry], earlier: Report, since: Date, lines: [Text]) -> News {
   read_about = entry.history.filter(run => run.night <= since)
   was = earlier.faults.first_where(
@@ -85,6 +98,11 @@ fn model_news(entry: Entry, faults: [Entry], earlier: Report, since: Date, lines
     },
     was,
     is_flaky: model_is_flaky(entry, faults, lines),
+    uncovered_from: if entry.history[0].night > since {
+      model_uncovered_from(entry, faults, lines)
+    } else {
+      []
+    },
     stops: model_stops(entry, lines),
     holds_up: ids_of(faults.filter(other => model_holds_up(entry, other, lines))),
     waits_on: ids_of(faults.filter(other => model_holds_up(other, entry, lines))),
@@ -161,4 +179,11 @@ test "a fault is left out only if it wasn't seen later and its status is the sam
   expect briefing_of(["b-.", "b.-"], 1).cured[0].was == Status.probably_fixed
   expect briefing_of(["b.--", "--b."], 1).cured[0].change == :back
   expect briefing_of(["b.b.", "b-b-"], 1).cured[0].change == :unchanged
+}
+
+test "a fault is uncovered only if all of its first jobs were stopped no later than its stage" {
+  (other_job, uncovered_from) =
+    each(("-Bb", "F1,F2"), ("a!b", "F1"), ("-.b", ""), ("-cb", ""), ("--b", ""), ("..-b", "F1"))
+  news = briefing_of(["a-b", other_job], 1).to_mend.filter(news => news.change == :new)
+  expect news[0].uncovered_from.join(",") == uncovered_from
 }

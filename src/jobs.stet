@@ -26,8 +26,12 @@ pub fn Job.add(edit self, take run: Run) -> Bool {
   true
 }
 
-// Leaves out skipped and blocked runs.
+// These two leave out skipped and blocked runs.
 pub fn Job.latest_run(self) -> read Run? { @runs.last_where(run => run.took_place()) }
+
+pub fn Job.run_before(self, night: Night) -> read Run? {
+  @runs[..@runs.partition_point(run => run.night < night)].last_where(run => run.took_place())
+}
 
 fn Run.took_place(self) -> Bool { @outcome is :passed | :failed(_, _) }
 

@@ -588,3 +588,126 @@ test "a briefing applies --ignore, and cuts a long list of faults short" with sc
 
   check_briefing("--since 2027-03-02 --ignore 'runner-*'", rows, expected)
 }
+
+test "the example gives its briefing" with scenarios {
+  rows = """
+    2027-03-01,api,passed,,
+    2027-03-01,legacy,failed,fetch,mirror timed out after 60s
+    2027-03-01,web,passed,,
+    2027-03-02,api,failed,test,test_checkout: got HTTP 503 after 212 ms
+    2027-03-02,legacy,skipped,,
+    2027-03-02,web,passed,,
+    2027-03-03,api,failed,boot,kernel panic at 0x7f31a0
+    2027-03-03,legacy,failed,boot,kernel panic at 0x7e0d10
+    2027-03-03,web,failed,boot,kernel panic at 0x80e2b8
+    2027-03-04,api,failed,boot,kernel panic at 0x7f9c44
+    2027-03-04,legacy,failed,boot,kernel panic at 0x7e55f0
+    2027-03-04,web,blocked,,
+    2027-03-05,api,failed,test,test_checkout: got HTTP 503 after 187 ms
+    2027-03-05,legacy,skipped,,
+    2027-03-05,web,failed,test,leak of 4096 bytes in image_cache
+    2027-03-06,api,skipped,,
+    2027-03-06,legacy,skipped,,
+    2027-03-06,web,failed,test,leak of 8192 bytes in image_cache
+    2027-03-07,api,passed,,
+    2027-03-07,legacy,skipped,,
+    2027-03-07,web,failed,fetch,mirror timed out after 30s
+    """
+
+  expected = """
+    Since 2027-03-04: 2 to mend, 0 flaky, 2 cured, 1 left out.
+
+    To mend
+    F5 [open] fetch: mirror timed out after 30s
+        seen           2027-03-07, in 1 run of web
+        first night    2027-03-07
+        news           back; stops 1 job; holds up F4
+    F4 [hidden] test: leak of 4096 bytes in image_cache
+        seen           2027-03-05 to 2027-03-06, in 2 runs of web
+        first night    2027-03-03 to 2027-03-05
+        news           new; uncovered from F3; waits on F5
+
+    Cured
+    F2 [fixed] test: test_checkout: got HTTP 503 after 212 ms
+        seen           2027-03-02, 2027-03-05, in 2 runs of api
+        first night    2027-03-02
+        news           was hidden
+    F3 [probably fixed] boot: kernel panic at 0x7f31a0
+        seen           2027-03-03 to 2027-03-04, in 5 runs of api, legacy, web
+        first night    2027-03-03 or earlier (likely 2027-03-03)
+        news           was open; stops 1 job
+    """
+
+  check_briefing("--since 2027-03-04", rows, expected)
+}
+
+test "the faults that stop most jobs come first, and say what uncovered them" with scenarios {
+  rows = """
+    2027-03-01,a,passed,,
+    2027-03-01,b,passed,,
+    2027-03-01,c,passed,,
+    2027-03-01,d,passed,,
+    2027-03-01,e,passed,,
+    2027-03-01,f,passed,,
+    2027-03-01,g,passed,,
+    2027-03-02,a,failed,boot,kernel panic
+    2027-03-02,b,failed,boot,kernel panic
+    2027-03-02,c,failed,boot,kernel panic
+    2027-03-02,d,passed,,
+    2027-03-02,e,passed,,
+    2027-03-02,f,passed,,
+    2027-03-02,g,passed,,
+    2027-03-03,a,skipped,,
+    2027-03-03,b,failed,boot,kernel panic
+    2027-03-03,c,failed,boot,kernel panic
+    2027-03-03,d,passed,,
+    2027-03-03,e,failed,test,deadlock in queue
+    2027-03-03,f,failed,test,search is empty
+    2027-03-03,g,failed,build,linker ran out of memory
+    2027-03-04,a,failed,test,checkout is broken
+    2027-03-04,b,failed,test,checkout is broken
+    2027-03-04,c,failed,test,leak in image cache
+    2027-03-04,d,failed,test,leak in image cache
+    2027-03-04,e,failed,test,login is refused
+    2027-03-04,f,failed,build,linker ran out of memory
+    2027-03-04,g,blocked,,
+    """
+
+  expected = """
+    Since 2027-03-03: 6 to mend, 0 flaky, 1 cured, 0 left out.
+
+    To mend
+    F2 [open] build: linker ran out of memory
+        seen           2027-03-03 to 2027-03-04, in 2 runs of f, g
+        first night    2027-03-03
+        news           still open; stops 2 jobs; holds up F4
+    F5 [open] test: checkout is broken
+        seen           2027-03-04, in 2 runs of a, b
+        first night    2027-03-02 to 2027-03-04
+        news           new; uncovered from F1; stops 2 jobs
+    F6 [open] test: leak in image cache
+        seen           2027-03-04, in 2 runs of c, d
+        first night    2027-03-02 to 2027-03-04 (likely 2027-03-04)
+        news           new; stops 2 jobs
+    F7 [open] test: login is refused
+        seen           2027-03-04, in 1 run of e
+        first night    2027-03-03 to 2027-03-04
+        news           new; uncovered from F3; stops 1 job; holds up F3
+    F3 [hidden] test: deadlock in queue
+        seen           2027-03-03, in 1 run of e
+        first night    2027-03-03
+        news           was open; waits on F7
+    F4 [hidden] test: search is empty
+        seen           2027-03-03, in 1 run of f
+        first night    2027-03-03
+        news           was open; waits on F2
+
+    Cured
+    F1 [fixed] boot: kernel panic
+        seen           2027-03-02 to 2027-03-03, in 5 runs of a, b, c
+        first night    2027-03-02
+        news           was open
+    """
+
+  check_briefing("--since 2027-03-03", rows, expected)
+}

@@ -43,6 +43,10 @@ fn entry_lines(news: News, findings: Report) -> List<Text> {
 fn news_text(news: News) -> Text {
   var parts: List<Text> = [change_text(news)]
   if news.is_flaky { parts.push("flaky") }
+  if not news.uncovered_from.is_empty() {
+    parts.push("uncovered from {short_list(news.uncovered_from)}")
+  }
+
   if not news.stops.is_empty() { parts.push("stops {news.stops.size.with_noun("job")}") }
   if not news.holds_up.is_empty() { parts.push("holds up {short_list(news.holds_up)}") }
   if not news.waits_on.is_empty() { parts.push("waits on {short_list(news.waits_on)}") }
