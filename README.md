@@ -83,6 +83,68 @@ each may be a fault of its own. `--ignore PATTERNS` leaves such names out of the
   character other than `*` and those of names, is a bad command line.
 - The report still shows messages as they were written.
 
+## A morning briefing
+
+`--since NIGHT` prints a briefing in place of the report. NIGHT is the last night that you've
+already read about, and may lie outside the results. `--similarity` and `--ignore` apply as usual.
+
+    tmp/faults --stages fetch,build,boot,test --since 2027-03-04 example/results.csv
+
+This is how that briefing begins:
+
+    Since 2027-03-04: 2 to mend, 0 flaky, 2 cured, 1 left out.
+
+    To mend
+    F5 [open] fetch: mirror timed out after 30s
+        seen           2027-03-07, in 1 run of web
+        first night    2027-03-07
+        news           back; stops 1 job; holds up F4
+    F4 [hidden] test: leak of 4096 bytes in image_cache
+        seen           2027-03-05 to 2027-03-06, in 2 runs of web
+        first night    2027-03-03 to 2027-03-05
+        news           new; uncovered from F3; waits on F5
+
+Faults keep the numbers and statuses of the report, and only passed and failed runs count. Each
+fault goes to the first of these that fits:
+
+1. **To mend**: it's open or hidden. Those that stop most jobs come first, and then lower numbers.
+2. **Flaky**: its error is flaky. Faults linked by "same error as" are one error, which is flaky if
+   at least three of them were last seen within the 30 nights that end with the farm's latest run.
+   Each error gets one line, such as `test: race lost (4 faults, latest F9)`, which is about its
+   faults in this section. Most faults come first, and then the lower latest number.
+3. **Cured**: it was seen after NIGHT, or its status isn't what it was. These go by number.
+4. Otherwise it's left out, and only counted.
+
+| News | Meaning |
+|-|-|
+| new | It was first seen after NIGHT. |
+| back | The same, but it has a "same error as". |
+| still STATUS, was STATUS | The status that the results up to and including NIGHT, taken alone, give to the fault that holds its last failed run of those nights. |
+| flaky | Its error is flaky. |
+| uncovered from | It's new or back, and in every job of its first night the previous run failed in the same stage or an earlier one. These are those runs' faults. |
+| stops | How many jobs have their latest run in its history. |
+| holds up | The other faults that await a job which it stops. |
+| waits on | The other faults that stop a job which it awaits. |
+
+With `--json`, the usual object gains a field, in which nothing is cut short:
+
+    "briefing": {
+      "since": "2027-03-04",
+      "to_mend": [NEWS, ...],
+      "flaky": [{"stage": "test", "message": "race lost", "latest": "F9", "faults": ["F6", "F9"]}],
+      "cured": [NEWS, ...],
+      "left_out": ["F1"]
+    }
+
+The lists are in the order of the text, and name faults by their `id` in `faults`, which has their
+headings and nights. A flaky error's `message` is as it was written. Each NEWS has all these fields:
+
+    {"fault": "F5", "change": "back", "was": null, "is_flaky": false,
+     "uncovered_from": [], "stops": ["web"], "holds_up": ["F4"], "waits_on": []}
+
+`change` is `new`, `back`, `unchanged` (for "still") or `changed` (for "was"). `was` is `open`,
+`hidden`, `probably_fixed` or `fixed`, or null if it's new or back. `stops` has the jobs' names.
+
 ## Speed
 
 An outage of 40,000 errors that each have a random name takes under a second, even without

@@ -1,4 +1,6 @@
 // Sorts a report's faults for someone who has already read about the nights up to a certain one.
+import format
+import json { Json }
 import time { Date }
 import ./blocking
 import ./flakiness
@@ -29,10 +31,16 @@ pub data News {
   waits_on: List<Text>,        // the other faults that stop a job which it awaits
 }
 
+pub News is Json { writes_null = true }
+
 pub type Change = new | back | unchanged | changed
 
 // An error's faults that aren't to mend, with the stage and first message of the latest of them.
 pub data FlakyError { stage: Text, message: Text, latest: Text, faults: List<Text> }
+
+// The report's usual JSON object, with one more field.
+pub data BriefedReport { findings: format.Flat<Report>, briefing: Briefing }
+pub BriefedReport is Json
 
 // `findings` is the report that the last four arguments give.
 pub fn Briefing.of(

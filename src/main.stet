@@ -1,10 +1,11 @@
 // faults --stages NAMES [FILE...]
 import cli
+import format
 import io
 import json
 import system
 import time { Date }
-import ./briefing { Briefing }
+import ./briefing { BriefedReport, Briefing }
 import ./patterns { Patterns }
 import ./report { Report }
 import ./results { Results }
@@ -69,8 +70,12 @@ fn main() -> u8 {
   jobs = results.into_jobs()
   findings = Report.of(jobs, stages, options.similarity, ignored)
   output = if options.since is some(since) {
-    news = Briefing.of(findings, since, jobs, stages, options.similarity, ignored)
-    text_briefing.render(news, findings)
+    brief = Briefing.of(findings, since, jobs, stages, options.similarity, ignored)
+    if options.json {
+      "{json.encode(BriefedReport { findings: format.Flat(findings), briefing: brief })}\n"
+    } else {
+      text_briefing.render(brief, findings)
+    }
   } else if options.json {
     "{json.encode(findings)}\n"
   } else {

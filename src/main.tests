@@ -711,3 +711,50 @@ test "the faults that stop most jobs come first, and say what uncovered them" wi
 
   check_briefing("--since 2027-03-03", rows, expected)
 }
+
+// Checks that the rest of the object is the usual one, and returns its last field.
+fn briefing_json(since: Str, input: Str) -> Text {
+  usual = run_command("-s fetch,build,boot,test --json", input: input).stdout
+  briefed = run_command("-s fetch,build,boot,test --json --since {since}", input: input).stdout
+  (start, briefing) = briefed.cut_text(`,"briefing":`)
+  expect "{start}}\n" == usual
+  (briefing else "").trim_suffix("}\n")
+}
+
+test "with --json, the usual object gains the briefing" with scenarios {
+  expected = [
+    `{"since":"2027-03-04","to_mend":[`,
+    `{"fault":"F5","change":"back","was":null,"is_flaky":false,`,
+    `"uncovered_from":[],"stops":["web"],"holds_up":["F4"],"waits_on":[]},`,
+    `{"fault":"F4","change":"new","was":null,"is_flaky":false,`,
+    `"uncovered_from":["F3"],"stops":[],"holds_up":[],"waits_on":["F5"]}],"flaky":[],"cured":[`,
+    `{"fault":"F2","change":"changed","was":"hidden","is_flaky":false,`,
+    `"uncovered_from":[],"stops":[],"holds_up":[],"waits_on":[]},`,
+    `{"fault":"F3","change":"changed","was":"open","is_flaky":false,`,
+    `"uncovered_from":[],"stops":["legacy"],"holds_up":[],"waits_on":[]}],"left_out":["F1"]}`,
+  ].join("")
+
+  with_tool(() => {
+    expect briefing_json("2027-03-04", example_results) == expected
+  })
+}
+
+test "the briefing's JSON cuts no message or list short" with scenarios {
+  long = "race  lost ".repeat(30)
+  var input = "{header}"
+  for day in [1, 3, 5, 7] {
+    input.add("2027-03-0{day},a,failed,test,{long}\n2027-03-0{day + 1},a,passed,,\n")
+  }
+
+  for job in ["p", "q", "r", "s"] {
+    input.add("2027-03-08,{job},failed,test,{job.repeat(3)}\n2027-03-09,{job},failed,test,panic\n")
+  }
+
+  flaky = `"latest":"F4","faults":["F1","F2","F3","F4"]}]`
+  with_tool(() => {
+    text = briefing_json("2027-03-08", input)
+    expect text.contains(`"flaky":[{"stage":"test","message":"` + long + `",` + flaky)
+    expect text.contains(`"uncovered_from":["F5","F6","F7","F8"],"stops":["p","q","r","s"],`)
+    expect text.contains(`"holds_up":["F5","F6","F7","F8"]`)
+  })
+}
