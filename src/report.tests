@@ -1,5 +1,6 @@
 // Compares whole reports with a slow model, which reads a sketch directly.
 import random
+import ./briefing { Briefing }
 import ./patterns { no_patterns }
 import ./results { Results }
 import ./sketches { SimilarSketch, Sketch, farm, message_of, stage_of }
@@ -239,12 +240,16 @@ fn csv_of(cells: [Cell]) -> Text {
 }
 
 // The first `cut` rows go in one file, and the rest in another.
-fn faults_from_csv(cells: [Cell], cut: Int = 0) -> List<Entry> {
+fn jobs_from_csv(cells: [Cell], cut: Int) -> List<Job> {
   stages = Stages.parse(stage_names)
   var results = Results()
   results.add_csv(csv_of(cells[..cut]), stages)
   results.add_csv(csv_of(cells[cut..]), stages)
-  Report.of(results.into_jobs(), stages, 80, no_patterns).faults
+  results.into_jobs()
+}
+
+fn faults_from_csv(cells: [Cell], cut: Int = 0) -> List<Entry> {
+  Report.of(jobs_from_csv(cells, cut), Stages.parse(stage_names), 80, no_patterns).faults
 }
 
 fn check_without_skipped_runs(lines: [Text]) {
@@ -276,6 +281,30 @@ test "the order of the rows and files changes no fault" (sketch: Sketch, seed: u
 
 test "the order of the rows changes no group of similar errors" (sketch: SimilarSketch, seed: u64) {
   check_shuffled(sketch.lines(), seed)
+}
+
+fn briefing_from_csv(cells: [Cell], since: Int, cut: Int = 0) -> Briefing {
+  (jobs, stages) = (jobs_from_csv(cells, cut), Stages.parse(stage_names))
+  Briefing.of(Report.of(jobs, stages, 80, no_patterns), date(since), jobs, stages, 80, no_patterns)
+}
+
+// A month of skipped and blocked runs is added, which would end any flakiness if they counted.
+fn check_briefing_of_real_runs(lines: [Text], seed: u64) {
+  cells = cells_of(lines.map(line => line + "-!".repeat(15)))
+  var real = cells.filter(cell => cell.symbol is not '-' | '!'), rng = random.new(seed)
+  rng.shuffle(edit real)
+  since = rng.below(lines[0].size + 2) - 1
+  expect briefing_from_csv(real, since, cut: rng.below(real.size + 1))
+    == briefing_from_csv(cells, since)
+}
+
+test "skipped and blocked rows, and the order of rows, change no briefing" (
+  sketch: Sketch,
+  similar: SimilarSketch,
+  seed: u64,
+) {
+  check_briefing_of_real_runs(sketch.lines(), seed)
+  check_briefing_of_real_runs(similar.lines(), seed)
 }
 
 test "the night and then the job's name decide which similar error is first, in any order of rows" {
