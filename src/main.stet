@@ -67,19 +67,12 @@ fn main() -> u8 {
     }
   }
 
-  jobs = results.into_jobs()
-  findings = Report.of(jobs, stages, options.similarity, ignored)
-  output = if options.since is some(since) {
-    brief = Briefing.of(findings, since, jobs, stages, options.similarity, ignored)
-    if options.json {
+  output = match take examine(results, stages, ignored, options) {
+    (findings, none) if options.json => "{json.encode(findings)}\n"
+    (findings, none) => text_report.render(findings, ignored)
+    (findings, some(brief)) if options.json =>
       "{json.encode(BriefedReport { findings: format.Flat(findings), briefing: brief })}\n"
-    } else {
-      text_briefing.render(brief, findings)
-    }
-  } else if options.json {
-    "{json.encode(findings)}\n"
-  } else {
-    text_report.render(findings, ignored)
+    (findings, some(brief)) => text_briefing.render(brief, findings)
   }
 
   io.with_stdout(print => print(output)) catch e {
@@ -87,4 +80,18 @@ fn main() -> u8 {
   }
 
   0
+}
+
+// The runs are freed when this returns, which leaves room for the output.
+fn examine(
+  take results: Results,
+  stages: Stages,
+  ignored: Patterns,
+  options: Options,
+) -> (Report, Briefing?) {
+  jobs = results.into_jobs()
+  findings = Report.of(jobs, stages, options.similarity, ignored)
+  since = options.since else return (findings, none)
+  brief = Briefing.of(findings, since, jobs, stages, options.similarity, ignored)
+  (findings, brief)
 }

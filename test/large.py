@@ -69,3 +69,19 @@ for entry in found:
 
 text = subprocess.check_output(command, text=True)
 assert text.startswith(f"{len(visible):,} faults in {JOBS * NIGHTS:,} runs"), text[:100]
+
+# The last morning's briefing has each fault once, and says what stopped each job last night.
+briefed = json.loads(subprocess.check_output(command + ["--json", "--since", DATES[-2]]))
+briefing = briefed["briefing"]
+assert briefed["faults"] == found
+
+entries = briefing["to_mend"] + briefing["cured"]
+ids = [news["fault"] for news in entries] + briefing["left_out"]
+ids += [fault for error in briefing["flaky"] for fault in error["faults"]]
+assert sorted(ids) == sorted(entry["id"] for entry in found)
+
+stops = {news["fault"]: set(news["stops"]) for news in briefing["to_mend"]}
+assert set(stops) == {entry["id"] for entry in found if entry["status"] in ("open", "hidden")}
+for entry in found:
+    for run in entry["history"]:
+        assert run["night"] != DATES[-1] or run["job"] in stops[entry["id"]], entry["id"]
