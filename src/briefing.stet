@@ -1,13 +1,15 @@
 // Sorts a report's faults for someone who has already read about the nights up to a certain one.
+part briefing_rules
+
 import format
 import json { Json }
 import time { Date }
 import ./blocking
 import ./flakiness
-import ./jobs { Job, are_in_name_order }
+import ./jobs { Job, Run, are_in_name_order }
 import ./lifetimes { Status }
 import ./patterns { Patterns }
-import ./report { Entry, Report, fault_id }
+import ./report { Entry, Report, fault_id, position_of }
 import ./stages { Stages }
 import ./symptoms { Similarity }
 
@@ -53,27 +55,99 @@ pub fn Briefing.of(
 ) -> Briefing {
   proved require are_in_name_order(jobs)
 
-  earlier = Report.of(jobs.map(job => job.up_to(since.day_number())), stages, similarity, ignored)
+  // Every fault is accounted for exactly once, and nothing else is.
+  claim every id: Text { result.times_listed(id) == times_in(findings.faults, id) }
+
+  // The faults to mend are just the open and hidden ones, so none of those is anywhere else.
+  claim every id: Text {
+    result.to_mend.any(news => news.fault == id)
+      == any entry in findings.faults { entry.id == id and needs_mending(entry) }
+  }
+
+  // A fault is left out only if the reader already knows all about it.
+  claim every id in result.left_out {
+    any entry in findings.faults {
+      entry.id == id
+        and is_old_news(entry, since, Report.of(up_to(jobs, since), stages, similarity, ignored))
+    }
+  }
+
+  earlier = Report.of(up_to(jobs, since), stages, similarity, ignored)
   errors = flakiness.flaky_errors(findings.faults, jobs)
   all_news = gather_news(findings, earlier_statuses(findings, earlier, since), errors, jobs, stages)
+  arrange(findings.faults, all_news, errors, since)
+}
+
+fn arrange(faults: [Entry], all_news: [News], errors: [Size?], since: Date) -> Briefing {
+  proved require are_about(all_news, faults)
+  claim every id: Text { result.times_listed(id) == times_in(faults, id) }
+  claim every id: Text {
+    result.to_mend.any(news => news.fault == id)
+      == any entry in faults { entry.id == id and needs_mending(entry) }
+  }
+
+  claim every id in result.left_out {
+    any at in 0..faults.size {
+      faults[at].id == id
+        and all_news[at].was == faults[at].status
+        and every run in faults[at].history { run.night <= since }
+    }
+  }
 
   var to_mend = List<News>(), cured = List<News>(), left_out = List<Text>()
-  var flaky_by_error = Map<Size?, List<Size>>()
-  for at, entry in findings.faults {
+  var flaky = Map<Size?, List<Text>>()
+  for at, entry in faults {
+    invariant every id: Text {
+      times_in(faults[..at], id)
+        == to_mend.count(news => news.fault == id)
+          + flaky.values().sum(ids => ids.count(listed => listed == id))
+          + cured.count(news => news.fault == id)
+          + left_out.count(listed => listed == id)
+    }
+
     news = all_news[at]
     match section_of(entry, news, since) {
       :to_mend => to_mend.push(news)
-      :flaky => flaky_by_error.get_or_insert(errors[at], []).push(at)
+      :flaky => flaky.get_or_insert(errors[at], []).push(entry.id)
       :cured => cured.push(news)
       :left_out => left_out.push(entry.id)
     }
   }
 
   to_mend.sort_by(news => -news.stops.size)
-  flaky = flaky_by_error.values()
-    .sorted_by(positions => (-positions.size, positions[positions.size - 1]))
-    .map(positions => flaky_error(positions, findings.faults))
-  Briefing { since, to_mend, flaky, cured, left_out }
+  Briefing { since, to_mend, flaky: ranked_errors(flaky.values(), faults), cured, left_out }
+}
+
+// Takes the ids of each error's faults.
+fn ranked_errors(groups: [List<Text>], faults: [Entry]) -> List<FlakyError> {
+  claim every id: Text {
+    result.sum(error => error.faults.count(listed => listed == id))
+      == groups.sum(ids => ids.count(listed => listed == id))
+  }
+
+  var errors = groups.map(ids => {
+    latest = faults[position_of(ids[ids.size - 1])]
+    FlakyError {
+      stage: latest.stage,
+      message: latest.history[0].message,
+      latest: latest.id,
+      faults: ids,
+    }
+  })
+
+  errors.sort_by(error => (-error.faults.size, position_of(error.latest)))
+  errors
+}
+
+// The results up to and including that night, taken alone.
+fn up_to(jobs: [Job], last: Date) -> List<Job> {
+  claim result.size == jobs.size and every at, job in result {
+    job.name == jobs[at].name and every run: Run {
+      job.runs.has(run) == (jobs[at].runs.has(run) and run.night <= time.epoch_day(last))
+    }
+  }
+
+  jobs.map(job => job.up_to(last.day_number()))
 }
 
 // `statuses` says what each fault was, and `errors` which flaky error it belongs to.
@@ -84,6 +158,10 @@ fn gather_news(
   jobs: [Job],
   stages: Stages,
 ) -> List<News> {
+  proved require statuses.size == findings.faults.size
+  claim are_about(result, findings.faults)
+  claim every at, news in result { news.was == statuses[at] }
+
   holders = findings.faults_by_run()
   blocks = blocking.find_all(findings.faults, holders, jobs)
   List.filled_by(findings.faults.size, at => {
@@ -108,19 +186,16 @@ fn gather_news(
   })
 }
 
-fn flaky_error(positions: [Size], faults: [Entry]) -> FlakyError {
-  latest = faults[positions[positions.size - 1]]
-  FlakyError {
-    stage: latest.stage,
-    message: latest.history[0].message,
-    latest: latest.id,
-    faults: positions.map(at => faults[at].id),
-  }
-}
-
 // What each fault was. Later results can join faults and renumber them, so one is found in the
 // earlier report by its last failed run of those nights.
 fn earlier_statuses(findings: Report, earlier: Report, since: Date) -> List<Status?> {
+  claim result.size == findings.faults.size
+  claim every at, entry in findings.faults {
+    if result[at] == entry.status and every run in entry.history { run.night <= since } {
+      is_old_news(entry, since, earlier)
+    }
+  }
+
   holders = earlier.faults_by_run()
   findings.faults.map(entry => {
     run = try entry.history.last_where(run => run.night <= since)
@@ -140,5 +215,6 @@ type Section = to_mend | flaky | cured | left_out
 fn section_of(entry: Entry, news: News, since: Date) -> Section {
   if entry.status is :open | :hidden { return :to_mend }
   if news.is_flaky { return :flaky }
-  if entry.last_run().night > since or news.was != entry.status { :cured } else { :left_out }
+  is_seen_since = entry.history.any(run => run.night > since)
+  if is_seen_since or news.was != entry.status { :cured } else { :left_out }
 }

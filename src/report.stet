@@ -168,6 +168,10 @@ pub fn position_of(id: Str) -> Int { (id[1..].to_int() else panic("an id is F an
 
 // The position of the fault that holds each failed run, by the run's job and night.
 pub fn Report.faults_by_run(self) -> Map<(Text, Date), Size> {
+  claim every key, at in result {
+    at < @faults.size and any run in @faults[at].history { run.job == key.0 and run.night == key.1 }
+  }
+
   var holders = Map<(Text, Date), Size>()
   for at, entry in @faults {
     for run in entry.history { holders[(run.job, run.night)] = at }
