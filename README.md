@@ -152,6 +152,9 @@ An outage of 40,000 errors that each have a random name takes under a second, ev
 words, where the time grows with the square of their number: 40,000 errors of 20 words drawn from
 300 take about a minute.
 
+A briefing works out two reports, one of them up to NIGHT, so it takes up to about twice the time
+and memory of one.
+
 ## What's proved, and what's tested
 
 These are proved of the report that the command works out, for any runs. The claims are on
@@ -180,8 +183,15 @@ once the ignored names and the other noise are gone, counting the job's name as 
 proved that comparing two messages' words applies the percentage exactly, and that the order of the
 patterns can't change whether a name matches.
 
-The proofs leave out how the files become rows, and stop before the report is written as text or
-JSON. They don't rule out a panic: indexes and arithmetic are checked at run time.
+Of the briefing, it's proved that it lists each of the report's faults exactly once, and that those
+to mend are just the open and hidden ones. One is left out only if it wasn't seen after NIGHT, and
+the report of the results up to NIGHT gives the same status to the fault that holds its last failed
+run. The claims are on `Briefing.of`, and [src/briefing_rules.stet](src/briefing_rules.stet) defines
+their terms.
+
+The proofs leave out how the files become rows, and stop before the report or the briefing is
+written as text or JSON. They don't rule out a panic: indexes and arithmetic are checked at run
+time.
 
 Only tested:
 
@@ -191,8 +201,11 @@ Only tested:
 - "Same error as", "in front of", the totals, the order of the faults and of their other lists, that
   those have no repeats, and that errors in the same stage are otherwise left out of the hidings.
   Every field of a report is compared with a slow model.
+- The rest of a briefing: which faults are flaky and which cured, that all the others are left out,
+  the news, and the order. Every field is compared with a slow model. Also its text and JSON, its
+  speed, and that skipped and blocked rows and the order of rows don't change it.
 - Reading every row of the CSV and its date, which rows are refused, the options and the exit codes.
-- The text, which is read back and compared with the report, and the JSON.
+- The report's text, which is read back and compared with the report, and its JSON.
 - That the faults stay the same when rows are reordered or moved between files, or skipped and
   blocked rows are deleted, even where the first of several similar messages decides the groups.
 - That faults planted in a simulated year of 5,000 jobs are found again, with their true nights
