@@ -34,17 +34,16 @@ fn model_is_flaky(entry: Entry, faults: [Entry], lines: [Text]) -> Bool {
 
 fn model_flaky_errors(flaky: [Entry], faults: [Entry]) -> List<FlakyError> {
   var errors = List<FlakyError>()
-  for count in reverse 1..flaky.size + 1 {
-    for entry in flaky {
-      ids = ids_of(model_error(entry, faults).filter(other => flaky.has(other)))
-      if ids.size != count or ids.last() != entry.id { continue }
+  for entry in flaky {
+    ids = ids_of(model_error(entry, faults)).filter(id => flaky.any(other => other.id == id))
+    if ids.last() != entry.id { continue }
 
-      message = entry.history[0].message
-      errors.push(FlakyError { stage: entry.stage, message, latest: entry.id, faults: ids })
-    }
+    message = entry.history[0].message
+    errors.push(FlakyError { stage: entry.stage, message, latest: entry.id, faults: ids })
   }
 
-  errors
+  // The sort is stable, and they're already in order of their latest faults.
+  errors.sorted_by(error => -error.faults.size)
 }
 
 fn Entry.has_run(self, job: Int, night: Int) -> Bool {
@@ -63,7 +62,7 @@ fn model_stops(entry: Entry, lines: [Text]) -> List<Text> {
 }
 
 fn model_holds_up(stopper: Entry, waiter: Entry, lines: [Text]) -> Bool {
-  stopper != waiter and model_stops(stopper, lines).any(name => waiter.awaiting.has(name))
+  stopper.id != waiter.id and model_stops(stopper, lines).any(name => waiter.awaiting.has(name))
 }
 
 fn ids_of(faults: [Entry]) -> List<Text> { faults.map(entry => entry.id) }
