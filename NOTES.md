@@ -1,10 +1,13 @@
 # Notes
 
 ## Open questions about the spec
-None.
+- `--retired` is to close a fault that has no job left to await, but rule 1 and SPEC.md forbid
+  calling it fixed without a run past its stage. So it has a status of its own, *closed*, and a
+  briefing lists it under Closed and not under Cured. Are those the words that the owner wants?
 
 ## Rules that must always hold
 1. A fault is called fixed only after each job that it hit has got past the stage where it occurred.
+   That includes retired jobs.
 2. A skipped or blocked run is evidence of nothing.
 3. Every failed run belongs to exactly one fault's history.
 4. A night is ruled out as a fault's first or last only by runs that failed with it or got past its
@@ -22,6 +25,9 @@ None.
     seen after its night or changed in status.
 12. Skipped and blocked rows, and the order of the rows, make no difference to a briefing.
 13. Without `--since`, the report and its JSON have no trace of a briefing.
+14. A retired job is never awaited, and never counted as stopped.
+15. Retiring a job changes no fault's number, history, nights or hidings.
+16. Without `--retired`, no fault is closed, and the output has no trace of retirement.
 
 ## Other rules
 - Only the jobs that a fault hit can show its cure, since most jobs pass whether it's there or not.
@@ -65,3 +71,8 @@ None.
 - A job with no earlier run wasn't uncovered, so a fault whose first night has one never says
   "uncovered from".
 - "Holds up" and "waits on" can name a fault that's only counted, as flaky or left out.
+- A fault that was probably fixed is closed too, once only retired jobs are left to await.
+- A job is retired for all of the results. So a fault that hit only retired jobs is closed even if it
+  was seen last night, and a briefing doesn't announce a fault that retirement alone has closed.
+- A fault that still awaits a job stays hidden, even if it was only hidden in a retired one.
+- The value of `--retired` may begin with a dash. A job with a comma in its name can't be retired.
