@@ -10,6 +10,7 @@ import ./jobs { Job, Run, are_in_name_order }
 import ./lifetimes { Status }
 import ./patterns { Patterns }
 import ./report { Entry, Report, fault_id, position_of }
+import ./retired { RetiredJobs }
 import ./stages { Stages }
 import ./symptoms { Similarity }
 
@@ -44,7 +45,7 @@ pub data FlakyError { stage: Text, message: Text, latest: Text, faults: List<Tex
 pub data BriefedReport { findings: format.Flat<Report>, briefing: Briefing }
 pub BriefedReport is Json
 
-// `findings` is the report that the last four arguments give.
+// `findings` is the report that the last five arguments give.
 pub fn Briefing.of(
   findings: Report,
   since: Date,
@@ -52,6 +53,7 @@ pub fn Briefing.of(
   stages: Stages,
   similarity: Similarity,
   ignored: Patterns,
+  retired: RetiredJobs,
 ) -> Briefing {
   proved require are_in_name_order(jobs)
 
@@ -68,11 +70,15 @@ pub fn Briefing.of(
   claim every id in result.left_out {
     any entry in findings.faults {
       entry.id == id
-        and is_old_news(entry, since, Report.of(up_to(jobs, since), stages, similarity, ignored))
+        and is_old_news(
+          entry,
+          since,
+          Report.of(up_to(jobs, since), stages, similarity, ignored, retired),
+        )
     }
   }
 
-  earlier = Report.of(up_to(jobs, since), stages, similarity, ignored)
+  earlier = Report.of(up_to(jobs, since), stages, similarity, ignored, retired)
   errors = flakiness.flaky_errors(findings.faults, jobs)
   all_news = gather_news(findings, earlier_statuses(findings, earlier, since), errors, jobs, stages)
   arrange(findings.faults, all_news, errors, since)

@@ -2,14 +2,23 @@
 // faults from reports, which have a model of their own, and reads the rest from the sketch.
 import ./nights { date }
 import ./patterns { no_patterns }
+import ./retired { none_retired }
 import ./sketches { SimilarSketch, Sketch, farm, message_of, stage_of }
 
 fn report_of(lines: [Text]) -> Report {
-  Report.of(farm(lines), Stages.parse("a,b,c"), 80, no_patterns)
+  Report.of(farm(lines), Stages.parse("a,b,c"), 80, no_patterns, none_retired)
 }
 
 fn briefing_of(lines: [Text], since: Int) -> Briefing {
-  Briefing.of(report_of(lines), date(since), farm(lines), Stages.parse("a,b,c"), 80, no_patterns)
+  Briefing.of(
+    report_of(lines),
+    date(since),
+    farm(lines),
+    Stages.parse("a,b,c"),
+    80,
+    no_patterns,
+    none_retired,
+  )
 }
 
 fn is_run(symbol: u8) -> Bool { symbol is not '-' | '!' }

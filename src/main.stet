@@ -9,6 +9,7 @@ import ./briefing { BriefedReport, Briefing }
 import ./patterns { Patterns }
 import ./report { Report }
 import ./results { Results }
+import ./retired { RetiredJobs }
 import ./stages { Stages }
 import ./symptoms { Similarity }
 import ./text_briefing
@@ -21,6 +22,7 @@ data Options {
   stages: Text,                 // the stages in order, as in fetch,build,test
   similarity: Similarity = 80,  // the share of their words that similar messages have in common
   ignore: List<cli.AnyText>,    // names to ignore in messages, as in 'runner-*,cet' (* is any text)
+  retired: List<cli.AnyText>,   // jobs that will never run again, as in arm-7,mips
   since: Date?,                 // print a briefing: what to mend, and what changed after this date
   json: Bool,                   // print JSON, which lists every failed run
 }
@@ -30,6 +32,7 @@ Options is cli.Cli {
   stages as "-s --stages NAMES",
   similarity as "--similarity PERCENT",
   ignore as "--ignore PATTERNS",
+  retired as "--retired JOBS",
   since as "--since NIGHT"
 }
 
@@ -44,6 +47,10 @@ fn main() -> u8 {
   }
 
   ignored = Patterns.parse(options.ignore.map(list => list.text())) catch e {
+    return cli.report(cli.invalid("faults", e.message))
+  }
+
+  retired = RetiredJobs.parse(options.retired.map(list => list.text())) catch e {
     return cli.report(cli.invalid("faults", e.message))
   }
 
@@ -67,7 +74,7 @@ fn main() -> u8 {
     }
   }
 
-  output = match take examine(results, stages, ignored, options) {
+  output = match take examine(results, stages, ignored, retired, options) {
     (findings, none) if options.json => "{json.encode(findings)}\n"
     (findings, none) => text_report.render(findings, ignored)
     (findings, some(brief)) if options.json =>
@@ -87,11 +94,12 @@ fn examine(
   take results: Results,
   stages: Stages,
   ignored: Patterns,
+  retired: RetiredJobs,
   options: Options,
 ) -> (Report, Briefing?) {
   jobs = results.into_jobs()
-  findings = Report.of(jobs, stages, options.similarity, ignored)
+  findings = Report.of(jobs, stages, options.similarity, ignored, retired)
   since = options.since else return (findings, none)
-  brief = Briefing.of(findings, since, jobs, stages, options.similarity, ignored)
+  brief = Briefing.of(findings, since, jobs, stages, options.similarity, ignored, retired)
   (findings, brief)
 }

@@ -1,6 +1,7 @@
 // These tests run the real main on a simulated machine.
 import server/scenarios { CommandResult, run_command, start_command, write_file }
 import ./patterns { no_patterns }
+import ./retired { none_retired }
 
 const header = "night,job,status,stage,message\n"
 const early = "{header}2027-03-01,api,failed,build,no space\n"
@@ -100,7 +101,7 @@ test "damaged results are refused or reported, with no panic" (position: u16, ne
   stages = Stages.parse("build,test")
   var results = Results()
   results.add_csv(input.utf8_lossy(), stages) catch _ { return }
-  expect Report.of(results.into_jobs(), stages, 80, no_patterns).faults.size <= 1
+  expect Report.of(results.into_jobs(), stages, 80, no_patterns, none_retired).faults.size <= 1
 }
 
 test "a reader that goes away ends the tool with 141" with scenarios {
@@ -341,7 +342,7 @@ test "the help describes --ignore" with scenarios {
   })
 }
 
-fn check_briefing(options: Str, rows: Str, expected: Str) {
+fn check_output(options: Str, rows: Str, expected: Str) {
   with_tool(() => {
     expect run_command("--stages fetch,build,boot,test {options}", input: "{header}{rows}\n")
       == CommandResult { stdout: "{expected}\n" }
@@ -364,7 +365,7 @@ test "the help describes --since" with scenarios {
 
 test "there's a briefing for any night, even with no results" with scenarios {
   night = each("0000-01-01", "2027-03-01", "9999-12-31")
-  check_briefing("--since {night}", "", "Since {night}: 0 to mend, 0 flaky, 0 cured, 0 left out.")
+  check_output("--since {night}", "", "Since {night}: 0 to mend, 0 flaky, 0 cured, 0 left out.")
 }
 
 test "--similarity and --ignore also decide what a fault was" with scenarios {
@@ -387,7 +388,7 @@ test "--similarity and --ignore also decide what a fault was" with scenarios {
     """
 
   option = each("--similarity 60", "--ignore 'runner-*'")
-  check_briefing("--since 2027-03-02 {option}", rows, expected)
+  check_output("--since 2027-03-02 {option}", rows, expected)
 }
 
 test "a briefing after the last results is one line" with scenarios {
@@ -406,7 +407,7 @@ test "a briefing after the last results is one line" with scenarios {
     Since 2027-04-01: 0 to mend, 0 flaky, 0 cured, 2 left out.
     """
 
-  check_briefing("--since 2027-04-01", rows, expected)
+  check_output("--since 2027-04-01", rows, expected)
 }
 
 test "a flaky error takes one line of the briefing, with its older faults" with scenarios {
@@ -453,7 +454,7 @@ test "a flaky error takes one line of the briefing, with its older faults" with 
         news           was open
     """
 
-  check_briefing("--since 2027-03-30", rows, expected)
+  check_output("--since 2027-03-30", rows, expected)
 }
 
 test "a flaky fault that's open is to mend" with scenarios {
@@ -501,7 +502,7 @@ test "a flaky fault that's open is to mend" with scenarios {
         news           new
     """
 
-  check_briefing("--since 2027-03-04", rows, expected)
+  check_output("--since 2027-03-04", rows, expected)
 }
 
 test "a fault that later results join is still what its last run's fault was" with scenarios {
@@ -534,7 +535,7 @@ test "a fault that later results join is still what its last run's fault was" wi
         news           was open
     """
 
-  check_briefing("--since 2027-03-03", rows, expected)
+  check_output("--since 2027-03-03", rows, expected)
 }
 
 test "a briefing applies --ignore, and cuts a long list of faults short" with scenarios {
@@ -586,7 +587,7 @@ test "a briefing applies --ignore, and cuts a long list of faults short" with sc
         news           was open; waits on F6
     """
 
-  check_briefing("--since 2027-03-02 --ignore 'runner-*'", rows, expected)
+  check_output("--since 2027-03-02 --ignore 'runner-*'", rows, expected)
 }
 
 test "the example gives its briefing" with scenarios {
@@ -638,7 +639,7 @@ test "the example gives its briefing" with scenarios {
         news           was open; stops 1 job
     """
 
-  check_briefing("--since 2027-03-04", rows, expected)
+  check_output("--since 2027-03-04", rows, expected)
 }
 
 test "the faults that stop most jobs come first, and say what uncovered them" with scenarios {
@@ -709,7 +710,7 @@ test "the faults that stop most jobs come first, and say what uncovered them" wi
         news           was open
     """
 
-  check_briefing("--since 2027-03-03", rows, expected)
+  check_output("--since 2027-03-03", rows, expected)
 }
 
 // Checks that the rest of the object is the usual one, and returns its last field.
@@ -757,4 +758,104 @@ test "the briefing's JSON cuts no message or list short" with scenarios {
     expect text.contains(`"uncovered_from":["F5","F6","F7","F8"],"stops":["p","q","r","s"],`)
     expect text.contains(`"holds_up":["F5","F6","F7","F8"]`)
   })
+}
+
+test "the help describes --retired" with scenarios {
+  with_tool(() => {
+    expect run_command("--help").stdout.contains("--retired JOBS")
+  })
+}
+
+test "an empty name exits with 2, and names --retired" with scenarios {
+  list = each("legacy,,mips", "", " ", "legacy,", ",legacy")
+  input = "{header}2027-03-01,legacy,passed,,\n"
+  with_tool(() => {
+    ran = run_command("--stages fetch,build,boot,test --retired '{list}'", input: input)
+    expect ran.exit_code == 2 and ran.stdout == "" and ran.stderr.contains("--retired")
+  })
+}
+
+test "a retired job isn't awaited, but its runs still count" with scenarios {
+  rows = """
+    2027-03-01,api,passed,,
+    2027-03-01,legacy,failed,fetch,mirror timed out after 30s
+    2027-03-01,web,passed,,
+    2027-03-02,api,passed,,
+    2027-03-02,legacy,passed,,
+    2027-03-02,web,passed,,
+    2027-03-03,api,failed,boot,kernel panic at 0x7f31a0
+    2027-03-03,legacy,failed,boot,kernel panic at 0x7f31a0
+    2027-03-03,web,failed,boot,kernel panic at 0x7f31a0
+    2027-03-04,api,passed,,
+    2027-03-04,web,skipped,,
+    """
+
+  expected = """
+    2 faults in 11 runs of 3 jobs: 1 probably fixed, 1 fixed.
+
+    F1 [fixed] fetch: mirror timed out after 30s
+        seen           2027-03-01, in 1 run of legacy
+        first night    2027-03-01 or earlier
+        last night     2027-03-01
+
+    F2 [probably fixed] boot: kernel panic at 0x7f31a0
+        seen           2027-03-03, in 3 runs of api, legacy, web
+        first night    2027-03-03
+        last night     2027-03-03 or later (likely 2027-03-03)
+        awaiting       a run past boot in web
+    """
+
+  check_output("--retired legacy", rows, expected)
+}
+
+test "every --retired counts, and its jobs go before the list is cut short" with scenarios {
+  rows = """
+    2027-03-01,api,passed,,
+    2027-03-01,arm-7,passed,,
+    2027-03-01,db,passed,,
+    2027-03-01,mips,passed,,
+    2027-03-01,web,passed,,
+    2027-03-02,api,failed,build,undefined reference to cart_total
+    2027-03-02,arm-7,failed,build,undefined reference to cart_total
+    2027-03-02,db,failed,build,undefined reference to cart_total
+    2027-03-02,mips,failed,build,undefined reference to cart_total
+    2027-03-02,web,failed,build,undefined reference to cart_total
+    2027-03-03,api,failed,build,undefined reference to cart_total
+    2027-03-03,db,failed,build,undefined reference to cart_total
+    2027-03-03,web,failed,build,undefined reference to cart_total
+    """
+
+  expected = """
+    1 fault in 13 runs of 5 jobs: 1 open.
+
+    F1 [open] build: undefined reference to cart_total
+        seen           2027-03-02 to 2027-03-03, in 8 runs of api, arm-7, db, and 2 more
+        first night    2027-03-02
+        last night     2027-03-03 or later
+        awaiting       a run past build in api, db, web
+    """
+
+  check_output("--retired ' arm-7 , sparc' --retired mips", rows, expected)
+}
+
+test "a name that isn't exactly a job's retires nothing" with scenarios {
+  rows = """
+    2027-03-01,legacy,passed,,
+    2027-03-01,web,passed,,
+    2027-03-02,legacy,failed,boot,kernel panic at 0x7f31a0
+    2027-03-02,web,failed,boot,kernel panic at 0x7f31a0
+    2027-03-03,web,failed,boot,kernel panic at 0x7f31a0
+    """
+
+  expected = """
+    1 fault in 5 runs of 2 jobs: 1 open.
+
+    F1 [open] boot: kernel panic at 0x7f31a0
+        seen           2027-03-02 to 2027-03-03, in 3 runs of legacy, web
+        first night    2027-03-02
+        last night     2027-03-03 or later
+        awaiting       a run past boot in legacy, web
+    """
+
+  check_output("--retired Legacy,leg,leg*", rows, expected)
 }

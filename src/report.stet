@@ -9,6 +9,7 @@ import ./jobs { Job, are_in_name_order, is_evidence }
 import ./lifetimes { Bounds, Status }
 import ./nights { date }
 import ./patterns { Patterns }
+import ./retired { RetiredJobs }
 import ./sightings { Sighting, Slot, failed_runs, mentions }
 import ./stages { Stages }
 import ./symptoms { Similarity }
@@ -24,7 +25,7 @@ pub data Entry {
   possible: Lifetime,
   likely: Lifetime,
   jobs: List<Text>,
-  awaiting: List<Text>,  // the jobs that haven't got past the stage since
+  awaiting: List<Text>,  // the jobs that haven't got past the stage since, and aren't retired
   hidden_behind: List<Hiding>,
   hides: List<Text>,
   history: List<FailedRun>,
@@ -51,7 +52,13 @@ pub data Hiding {
 
 pub data FailedRun { night: Date, job: Text, message: Text }
 
-pub fn Report.of(jobs: [Job], stages: Stages, similarity: Similarity, ignored: Patterns) -> Report {
+pub fn Report.of(
+  jobs: [Job],
+  stages: Stages,
+  similarity: Similarity,
+  ignored: Patterns,
+  retired: RetiredJobs,
+) -> Report {
   proved require are_in_name_order(jobs)
 
   // Every failed run is listed exactly once, and nothing else is listed.
@@ -69,7 +76,7 @@ pub fn Report.of(jobs: [Job], stages: Stages, similarity: Similarity, ignored: P
     entry.has_true_possible_nights(stage, jobs)
       and entry.has_true_likely_nights(stage, jobs)
       and entry.has_true_status(stage, jobs)
-      and entry.has_true_jobs(stage, jobs)
+      and entry.has_true_jobs(stage, jobs, retired)
   }
 
   claim every at, entry in result.faults { is_id_of(entry.id, at) }
@@ -106,7 +113,7 @@ pub fn Report.of(jobs: [Job], stages: Stages, similarity: Similarity, ignored: P
       lists_covers(entries[i].hidden_behind, covers[i], found[i].stage(), jobs)
     }
 
-    entries.push(describe(at, fault, covers[at], links[at], jobs, stages))
+    entries.push(describe(at, fault, covers[at], links[at], jobs, stages, retired))
   }
 
   prove every job in 0..jobs.size {
@@ -187,6 +194,7 @@ fn describe(
   links: Links,
   jobs: [Job],
   stages: Stages,
+  retired: RetiredJobs,
 ) -> Entry {
   proved require are_in_name_order(jobs), every seen in fault.history { seen.is_true(jobs) }
   claim result.stage_in(stages) == fault.stage()
@@ -204,7 +212,7 @@ fn describe(
   claim result.has_true_possible_nights(fault.stage(), jobs)
   claim result.has_true_likely_nights(fault.stage(), jobs)
   claim result.has_true_status(fault.stage(), jobs)
-  claim result.has_true_jobs(fault.stage(), jobs)
+  claim result.has_true_jobs(fault.stage(), jobs, retired)
 
   is_hidden_since = covers.any(cover => cover.stop.night > fault.last_seen())
   entry = Entry {
@@ -215,7 +223,7 @@ fn describe(
     possible: lifetime(fault, lifetimes.possible(fault)),
     likely: lifetime(fault, lifetimes.likely(fault)),
     jobs: job_names(fault.history.map(sighting => sighting.job), jobs),
-    awaiting: awaited_jobs(fault, jobs),
+    awaiting: awaited_jobs(fault, jobs, retired),
     hidden_behind: hidings(fault, covers, jobs),
     hides: links.hides.map(fault_id),
     history: history_of(fault, jobs),
@@ -231,18 +239,20 @@ fn describe(
   proof likely_nights_are_true(entry, fault, jobs)
   proof hidings_keep_the_nights(entry, covers, fault, jobs)
   proof the_status_is_true(entry, fault, is_hidden_since, jobs)
-  proof the_jobs_are_true(entry, fault, jobs)
+  proof the_jobs_are_true(entry, fault, jobs, retired)
   entry
 }
 
-fn awaited_jobs(fault: Fault, jobs: [Job]) -> List<Text> {
+fn awaited_jobs(fault: Fault, jobs: [Job], retired: RetiredJobs) -> List<Text> {
   claim every name: Text {
     result.has(name)
-      == any seen in fault.history { is_named(seen.job, name, jobs) and seen.clear_after is none }
+      == (not retired.has(name) and any seen in fault.history {
+        is_named(seen.job, name, jobs) and seen.clear_after is none
+      })
   }
 
   uncleared = fault.history.filter(sighting => sighting.clear_after is none)
-  job_names(uncleared.map(sighting => sighting.job), jobs)
+  job_names(uncleared.map(sighting => sighting.job), jobs).filter(name => not retired.has(name))
 }
 
 fn history_of(fault: Fault, jobs: [Job]) -> List<FailedRun> {

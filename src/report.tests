@@ -3,7 +3,8 @@ import random
 import ./briefing { Briefing }
 import ./patterns { no_patterns }
 import ./results { Results }
-import ./sketches { SimilarSketch, Sketch, farm, message_of, stage_of }
+import ./retired { none_retired }
+import ./sketches { SimilarSketch, Sketch, farm, message_of, retiring, stage_of }
 
 const stage_names = "a,b,c"
 
@@ -152,11 +153,13 @@ fn model_entry(
   histories: [List<Cell>],
   covers: [List<ModelCover>],
   at: Int,
+  is_retired: [Bool],
 ) -> Entry {
   history = histories[at]
   (first, last) = (history[0], history[history.size - 1])
   night_count = lines[0].size
   uncured = history.filter(cell => may_reach(lines, cell, night_count))
+  awaited = uncured.filter(cell => not is_retired[cell.job])
   Entry {
     id: "F{at + 1}",
     status: if uncured.is_empty() {
@@ -180,7 +183,7 @@ fn model_entry(
       history.all(cell => cell.night != nearest or may_reach(lines, cell, night))
     }),
     jobs: model_jobs(history),
-    awaiting: model_jobs(uncured),
+    awaiting: model_jobs(awaited),
     hidden_behind: model_hidings(histories, at, covers[at]),
     hides: List
       .filled_by(histories.size, other => other)
@@ -195,14 +198,17 @@ fn model_entry(
 }
 
 // Whole entries are compared, so that a new field can't be left out.
-fn check_against_model(lines: [Text]) {
-  findings = Report.of(farm(lines), Stages.parse(stage_names), 80, no_patterns)
+fn check_against_model(lines: [Text], is_retired: [Bool; 3] = [false; 3]) {
+  findings =
+    Report.of(farm(lines), Stages.parse(stage_names), 80, no_patterns, retiring(is_retired))
   expect findings.jobs == lines.size and findings.runs == cells_of(lines).size
 
   histories = model_faults(lines)
   covers = List.filled_by(histories.size, hidden => model_covers(lines, histories, hidden))
   expect findings.faults.size == histories.size
-  for at, entry in findings.faults { expect entry == model_entry(lines, histories, covers, at) }
+  for at, entry in findings.faults {
+    expect entry == model_entry(lines, histories, covers, at, is_retired)
+  }
 }
 
 test "a report agrees with the model" (sketch: Sketch) { check_against_model(sketch.lines()) }
@@ -218,6 +224,10 @@ test "a report agrees with the model for every short history of two jobs" {
 
 test "a report of similar errors agrees with the model" (sketch: SimilarSketch) {
   check_against_model(sketch.lines())
+}
+
+test "a report with retired jobs agrees with the model" (sketch: Sketch, is_retired: [Bool; 3]) {
+  check_against_model(sketch.lines(), is_retired)
 }
 
 fn csv_of(cells: [Cell]) -> Text {
@@ -249,7 +259,13 @@ fn jobs_from_csv(cells: [Cell], cut: Int) -> List<Job> {
 }
 
 fn faults_from_csv(cells: [Cell], cut: Int = 0) -> List<Entry> {
-  Report.of(jobs_from_csv(cells, cut), Stages.parse(stage_names), 80, no_patterns).faults
+  Report.of(
+    jobs_from_csv(cells, cut),
+    Stages.parse(stage_names),
+    80,
+    no_patterns,
+    none_retired,
+  ).faults
 }
 
 fn check_without_skipped_runs(lines: [Text]) {
@@ -285,7 +301,15 @@ test "the order of the rows changes no group of similar errors" (sketch: Similar
 
 fn briefing_from_csv(cells: [Cell], since: Int, cut: Int = 0) -> Briefing {
   (jobs, stages) = (jobs_from_csv(cells, cut), Stages.parse(stage_names))
-  Briefing.of(Report.of(jobs, stages, 80, no_patterns), date(since), jobs, stages, 80, no_patterns)
+  Briefing.of(
+    Report.of(jobs, stages, 80, no_patterns, none_retired),
+    date(since),
+    jobs,
+    stages,
+    80,
+    no_patterns,
+    none_retired,
+  )
 }
 
 // A month of skipped and blocked runs is added, which would end any flakiness if they counted.
@@ -321,8 +345,13 @@ test "the night and then the job's name decide which similar error is first, in 
 
 test "a fault stays open if the only error since it was last seen isn't listed as hiding it" {
   (line, status) = each(("b-B", Status.hidden), ("baB", Status.open))
-  expect Report.of(farm([line, "-b-"]), Stages.parse(stage_names), 80, no_patterns).faults[0].status
-    == status
+  expect Report.of(
+    farm([line, "-b-"]),
+    Stages.parse(stage_names),
+    80,
+    no_patterns,
+    none_retired,
+  ).faults[0].status == status
 }
 
 test "the first and last dates that can be written are ordinary nights" {
@@ -332,7 +361,8 @@ test "the first and last dates that can be written are ordinary nights" {
     "night,job,status,stage,message\n0000-01-01,api,passed,,\n2027-03-01,api,failed,a,\n9999-12-31,api,passed,,\n",
     stages,
   )
-  possible = Report.of(results.into_jobs(), stages, 80, no_patterns).faults[0].possible
+  possible =
+    Report.of(results.into_jobs(), stages, 80, no_patterns, none_retired).faults[0].possible
   expect possible.first_night.earliest == Date.of(0, 1, 2)
   expect possible.last_night.latest == Date.of(9999, 12, 30)
 }

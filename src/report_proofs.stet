@@ -59,7 +59,7 @@ proof fn the_status_is_true(entry: Entry, fault: Fault, is_hidden_since: Bool, j
   claim entry.has_true_status(fault.stage(), jobs)
 }
 
-proof fn the_jobs_are_true(entry: Entry, fault: Fault, jobs: [Job]) {
+proof fn the_jobs_are_true(entry: Entry, fault: Fault, jobs: [Job], retired: RetiredJobs) {
   require entry.shows(fault, jobs)
   require every name: Text {
     entry.jobs.has(name) == any seen in fault.history { is_named(seen.job, name, jobs) }
@@ -67,10 +67,12 @@ proof fn the_jobs_are_true(entry: Entry, fault: Fault, jobs: [Job]) {
 
   require every name: Text {
     entry.awaiting.has(name)
-      == any seen in fault.history { is_named(seen.job, name, jobs) and seen.clear_after is none }
+      == (not retired.has(name) and any seen in fault.history {
+        is_named(seen.job, name, jobs) and seen.clear_after is none
+      })
   }
 
-  claim entry.has_true_jobs(fault.stage(), jobs)
+  claim entry.has_true_jobs(fault.stage(), jobs, retired)
 }
 
 spec fn is_named(position: Int, name: Str, jobs: [Job]) -> Bool {

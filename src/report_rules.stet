@@ -1,5 +1,5 @@
-// What the claims on `Report.of` mean. These read only the report, the jobs' runs and the stages,
-// and use none of the code that works out a report.
+// What the claims on `Report.of` mean. These read only the report, the jobs' runs, the stages
+// and the retired names, and use none of the code that works out a report.
 part of report
 
 spec fn FailedRun.day(self) -> Int { time.epoch_day(@night) }
@@ -111,12 +111,13 @@ spec fn Entry.has_true_status(self, stage: Int, jobs: [Job]) -> Bool {
   }
 }
 
-spec fn Entry.has_true_jobs(self, stage: Int, jobs: [Job]) -> Bool {
+spec fn Entry.has_true_jobs(self, stage: Int, jobs: [Job], retired: RetiredJobs) -> Bool {
   opaque
   every name: Text {
     @jobs.has(name) == (any listed in @history { listed.job == name })
       and @awaiting.has(name)
-        == any listed in @history { listed.job == name and not listed.is_cured(stage, jobs) }
+        == (not retired.has(name)
+          and any listed in @history { listed.job == name and not listed.is_cured(stage, jobs) })
   }
 }
 

@@ -3,6 +3,7 @@
 // c are an error in the first, second or third stage, and a capital is another error in that stage.
 // x, y and z are more errors in the second stage. y is similar to both, but x isn't similar to z.
 import ./jobs { Job, Outcome, Run, Stage }
+import ./retired { RetiredJobs }
 
 pub table Mark | symbol: u8 {
   passed       | '.'
@@ -46,6 +47,16 @@ pub fn farm(lines: [Text]) -> List<Job> {
   }
 
   drawn
+}
+
+// Retires the jobs whose lines are marked true.
+pub fn retiring(is_retired: [Bool]) -> RetiredJobs {
+  var names = List<Text>()
+  for position, is_marked in is_retired {
+    if is_marked { names.push("job{position}") }
+  }
+
+  RetiredJobs.parse(names)
 }
 
 // A generated farm. Each item is one night's results for three jobs.

@@ -1,13 +1,14 @@
 import ./jobs { Job, Run }
 import ./nights { date }
 import ./patterns { no_patterns }
+import ./retired { none_retired }
 import ./sketches { Sketch, farm }
 import ./stages { Stages }
 
 fn rendered(jobs: [Job], since: Int, stage_names: Str = "fetch,build,test") -> Text {
   stages = Stages.parse(stage_names)
-  findings = Report.of(jobs, stages, 80, no_patterns)
-  render(Briefing.of(findings, date(since), jobs, stages, 80, no_patterns), findings)
+  findings = Report.of(jobs, stages, 80, no_patterns, none_retired)
+  render(Briefing.of(findings, date(since), jobs, stages, 80, no_patterns, none_retired), findings)
 }
 
 test "every part of the news comes in its order" {
@@ -60,9 +61,9 @@ test "each entry has the report's own heading, seen and first night lines" (
   since: u8,
 ) {
   (jobs, stages) = (farm(sketch.lines()), Stages.parse("fetch,build,test"))
-  findings = Report.of(jobs, stages, 80, no_patterns)
+  findings = Report.of(jobs, stages, 80, no_patterns, none_retired)
   paragraphs = text_report.render(findings, no_patterns).split_text("\n\n").list()
-  brief = Briefing.of(findings, date(since % 8), jobs, stages, 80, no_patterns)
+  brief = Briefing.of(findings, date(since % 8), jobs, stages, 80, no_patterns, none_retired)
 
   var expected = List<Str>()
   for news in brief.to_mend + brief.cured {
