@@ -3,14 +3,21 @@ import time { Date }
 import ./jobs { Job, Stage }
 import ./nights { date }
 import ./report { Entry, sorted_unique }
+import ./retired { RetiredJobs }
 
 // Each list is in order, and faults are given by their positions.
 pub data Blocking { stops: List<Text> = [], holds_up: List<Size> = [], waits_on: List<Size> = [] }
 
 // Returns one for each fault. `holders` has the fault of each failed run, by job and night.
-pub fn find_all(faults: [Entry], holders: Map<(Text, Date), Size>, jobs: [Job]) -> List<Blocking> {
+pub fn find_all(
+  faults: [Entry],
+  holders: Map<(Text, Date), Size>,
+  jobs: [Job],
+  retired: RetiredJobs,
+) -> List<Blocking> {
   var found = List.filled(faults.size, Blocking {}), stopped_by = Map<Text, Size>()
   for job in jobs {
+    if retired.has(job.name) { continue }
     run = job.latest_run() else continue
     stopper = holders.get((job.name, date(run.night))) else continue
     stopped_by[job.name] = stopper

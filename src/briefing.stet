@@ -29,7 +29,7 @@ pub data News {
   was: Status?,  // none if it's new or back
   is_flaky: Bool,
   uncovered_from: List<Text>,  // empty unless it's new or back
-  stops: List<Text>,           // the jobs whose latest run it failed
+  stops: List<Text>,           // the jobs whose latest run it failed, unless they're retired
   holds_up: List<Text>,        // the other faults that await a job which it stops
   waits_on: List<Text>,        // the other faults that stop a job which it awaits
 }
@@ -80,7 +80,8 @@ pub fn Briefing.of(
 
   earlier = Report.of(up_to(jobs, since), stages, similarity, ignored, retired)
   errors = flakiness.flaky_errors(findings.faults, jobs)
-  all_news = gather_news(findings, earlier_statuses(findings, earlier, since), errors, jobs, stages)
+  statuses = earlier_statuses(findings, earlier, since)
+  all_news = gather_news(findings, statuses, errors, jobs, stages, retired)
   arrange(findings.faults, all_news, errors, since)
 }
 
@@ -163,13 +164,14 @@ fn gather_news(
   errors: [Size?],
   jobs: [Job],
   stages: Stages,
+  retired: RetiredJobs,
 ) -> List<News> {
   proved require statuses.size == findings.faults.size
   claim are_about(result, findings.faults)
   claim every at, news in result { news.was == statuses[at] }
 
   holders = findings.faults_by_run()
-  blocks = blocking.find_all(findings.faults, holders, jobs)
+  blocks = blocking.find_all(findings.faults, holders, jobs, retired)
   List.filled_by(findings.faults.size, at => {
     (entry, was) = (findings.faults[at], statuses[at])
     stage = stages.find(entry.stage) else panic("a fault is in one of the stages")

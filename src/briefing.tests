@@ -3,22 +3,15 @@
 import ./nights { date }
 import ./patterns { no_patterns }
 import ./retired { none_retired }
-import ./sketches { SimilarSketch, Sketch, farm, message_of, stage_of }
+import ./sketches { SimilarSketch, Sketch, farm, message_of, retiring, stage_of }
 
-fn report_of(lines: [Text]) -> Report {
-  Report.of(farm(lines), Stages.parse("a,b,c"), 80, no_patterns, none_retired)
+fn report_of(lines: [Text], retired: RetiredJobs) -> Report {
+  Report.of(farm(lines), Stages.parse("a,b,c"), 80, no_patterns, retired)
 }
 
-fn briefing_of(lines: [Text], since: Int) -> Briefing {
-  Briefing.of(
-    report_of(lines),
-    date(since),
-    farm(lines),
-    Stages.parse("a,b,c"),
-    80,
-    no_patterns,
-    none_retired,
-  )
+fn briefing_of(lines: [Text], since: Int, retired: RetiredJobs = none_retired) -> Briefing {
+  (findings, stages) = (report_of(lines, retired), Stages.parse("a,b,c"))
+  Briefing.of(findings, date(since), farm(lines), stages, 80, no_patterns, retired)
 }
 
 fn is_run(symbol: u8) -> Bool { symbol is not '-' | '!' }
@@ -59,7 +52,7 @@ fn Entry.has_run(self, job: Int, night: Int) -> Bool {
   @history.any(run => run.job == "job{job}" and run.night == date(night))
 }
 
-fn model_stops(entry: Entry, lines: [Text]) -> List<Text> {
+fn model_stops(entry: Entry, lines: [Text], retired: RetiredJobs) -> List<Text> {
   var names = List<Text>()
   for job, line in lines {
     if line.bytes.find_last_where(is_run) is some(night) and entry.has_run(job, night) {
@@ -67,11 +60,12 @@ fn model_stops(entry: Entry, lines: [Text]) -> List<Text> {
     }
   }
 
-  names
+  names.filter(name => not retired.has(name))
 }
 
-fn model_holds_up(stopper: Entry, waiter: Entry, lines: [Text]) -> Bool {
-  stopper.id != waiter.id and model_stops(stopper, lines).any(name => waiter.awaiting.has(name))
+fn model_holds_up(stopper: Entry, waiter: Entry, lines: [Text], retired: RetiredJobs) -> Bool {
+  stopper.id != waiter.id
+    and model_stops(stopper, lines, retired).any(name => waiter.awaiting.has(name))
 }
 
 fn ids_of(faults: [Entry]) -> List<Text> { faults.map(entry => entry.id) }
@@ -89,7 +83,14 @@ fn model_uncovered_from(entry: Entry, faults: [Entry], lines: [Text]) -> List<Te
   ids_of(faults.filter(other => previous_runs.any(((job, night)) => other.has_run(job, night))))
 }
 
-fn model_news(entry: Entry, faults: [Entry], earlier: Report, since: Date, lines: [Text]) -> News {
+fn model_news(
+  entry: Entry,
+  faults: [Entry],
+  earlier: Report,
+  since: Date,
+  lines: [Text],
+  retired: RetiredJobs,
+) -> News {
   read_about = entry.history.filter(run => run.night <= since)
   was = earlier.faults.first_where(
     other => read_about.last() is some(run) and other.history.has(run)
@@ -111,16 +112,19 @@ fn model_news(entry: Entry, faults: [Entry], earlier: Report, since: Date, lines
     } else {
       []
     },
-    stops: model_stops(entry, lines),
-    holds_up: ids_of(faults.filter(other => model_holds_up(entry, other, lines))),
-    waits_on: ids_of(faults.filter(other => model_holds_up(other, entry, lines))),
+    stops: model_stops(entry, lines, retired),
+    holds_up: ids_of(faults.filter(other => model_holds_up(entry, other, lines, retired))),
+    waits_on: ids_of(faults.filter(other => model_holds_up(other, entry, lines, retired))),
   }
 }
 
-fn model_briefing(lines: [Text], since: Int) -> Briefing {
-  faults = report_of(lines).faults
-  earlier = report_of(lines.map(line => "{line.first_bytes(max(since + 1, 0))}"))
-  news = Map.of(faults, entry => (entry.id, model_news(entry, faults, earlier, date(since), lines)))
+fn model_briefing(lines: [Text], since: Int, retired: RetiredJobs) -> Briefing {
+  faults = report_of(lines, retired).faults
+  earlier = report_of(lines.map(line => "{line.first_bytes(max(since + 1, 0))}"), retired)
+  news = Map.of(
+    faults,
+    entry => (entry.id, model_news(entry, faults, earlier, date(since), lines, retired)),
+  )
 
   to_mend = faults.filter(entry => entry.status == :open or entry.status == :hidden)
   flaky = faults.filter(entry => not to_mend.has(entry) and news[entry.id].is_flaky)
@@ -141,9 +145,9 @@ fn model_briefing(lines: [Text], since: Int) -> Briefing {
 }
 
 // The night can be any from the one before the results to the one after them.
-fn check_against_model(lines: [Text], choice: Int) {
+fn check_against_model(lines: [Text], choice: Int, retired: RetiredJobs = none_retired) {
   since = choice % (lines[0].size + 2) - 1
-  expect briefing_of(lines, since) == model_briefing(lines, since)
+  expect briefing_of(lines, since, retired) == model_briefing(lines, since, retired)
 }
 
 test "a briefing agrees with the model" (sketch: Sketch, choice: u8) {
@@ -152,6 +156,14 @@ test "a briefing agrees with the model" (sketch: Sketch, choice: u8) {
 
 test "a briefing of similar errors agrees with the model" (sketch: SimilarSketch, choice: u8) {
   check_against_model(sketch.lines(), choice)
+}
+
+test "a briefing with retired jobs agrees with the model" (
+  sketch: Sketch,
+  choice: u8,
+  is_retired: [Bool; 3],
+) {
+  check_against_model(sketch.lines(), choice, retiring(is_retired))
 }
 
 // A pause of about a month puts some of the earlier faults too far back to make an error flaky.

@@ -859,3 +859,145 @@ test "a name that isn't exactly a job's retires nothing" with scenarios {
 
   check_output("--retired Legacy,leg,leg*", rows, expected)
 }
+
+test "a retired job doesn't count in the order of the faults to mend" with scenarios {
+  rows = """
+    2027-03-01,api,passed,,
+    2027-03-01,arm-7,passed,,
+    2027-03-01,db,passed,,
+    2027-03-01,mips,passed,,
+    2027-03-01,web,passed,,
+    2027-03-02,api,passed,,
+    2027-03-02,arm-7,failed,boot,kernel panic at 0x7f31a0
+    2027-03-02,db,passed,,
+    2027-03-02,mips,failed,boot,kernel panic at 0x7f31a0
+    2027-03-02,web,failed,boot,kernel panic at 0x7f31a0
+    2027-03-03,api,failed,test,leak of 4096 bytes in image_cache
+    2027-03-03,db,failed,test,leak of 4096 bytes in image_cache
+    2027-03-03,web,failed,boot,kernel panic at 0x7f31a0
+    2027-03-04,api,failed,test,leak of 4096 bytes in image_cache
+    2027-03-04,db,failed,test,leak of 4096 bytes in image_cache
+    2027-03-04,web,failed,boot,kernel panic at 0x7f31a0
+    """
+
+  expected = """
+    Since 2027-03-03: 2 to mend, 0 flaky, 0 cured, 0 left out.
+
+    To mend
+    F2 [open] test: leak of 4096 bytes in image_cache
+        seen           2027-03-03 to 2027-03-04, in 4 runs of api, db
+        first night    2027-03-03
+        news           still open; stops 2 jobs
+    F1 [open] boot: kernel panic at 0x7f31a0
+        seen           2027-03-02 to 2027-03-04, in 5 runs of arm-7, mips, web
+        first night    2027-03-02
+        news           still open; stops 1 job
+    """
+
+  check_output("--retired arm-7,mips --since 2027-03-03", rows, expected)
+}
+
+test "no fault holds up another on a retired job's account" with scenarios {
+  rows = """
+    2027-03-01,api,passed,,
+    2027-03-01,db,passed,,
+    2027-03-01,legacy,passed,,
+    2027-03-02,api,failed,test,leak of 4096 bytes in image_cache
+    2027-03-02,db,passed,,
+    2027-03-02,legacy,failed,test,leak of 4096 bytes in image_cache
+    2027-03-03,api,failed,test,leak of 4096 bytes in image_cache
+    2027-03-03,db,failed,boot,kernel panic at 0x7f31a0
+    2027-03-03,legacy,failed,boot,kernel panic at 0x7f31a0
+    2027-03-04,api,failed,test,leak of 4096 bytes in image_cache
+    2027-03-04,db,failed,boot,kernel panic at 0x7f31a0
+    2027-03-05,api,failed,test,leak of 4096 bytes in image_cache
+    2027-03-05,db,failed,boot,kernel panic at 0x7f31a0
+    """
+
+  expected = """
+    Since 2027-03-04: 2 to mend, 0 flaky, 0 cured, 0 left out.
+
+    To mend
+    F1 [open] test: leak of 4096 bytes in image_cache
+        seen           2027-03-02 to 2027-03-05, in 5 runs of api, legacy
+        first night    2027-03-02
+        news           still open; stops 1 job
+    F2 [open] boot: kernel panic at 0x7f31a0
+        seen           2027-03-03 to 2027-03-05, in 4 runs of db, legacy
+        first night    2027-03-03
+        news           still open; stops 1 job
+    """
+
+  check_output("--retired legacy --since 2027-03-04", rows, expected)
+}
+
+test "a fault still holds up another in a job that isn't retired" with scenarios {
+  rows = """
+    2027-03-01,api,passed,,
+    2027-03-01,db,passed,,
+    2027-03-01,legacy,passed,,
+    2027-03-01,web,passed,,
+    2027-03-02,api,failed,test,leak of 4096 bytes in image_cache
+    2027-03-02,db,passed,,
+    2027-03-02,legacy,failed,test,leak of 4096 bytes in image_cache
+    2027-03-02,web,passed,,
+    2027-03-03,api,failed,fetch,mirror timed out after 30s
+    2027-03-03,db,failed,boot,kernel panic at 0x7f31a0
+    2027-03-03,legacy,failed,boot,kernel panic at 0x7f31a0
+    2027-03-03,web,failed,boot,kernel panic at 0x7f31a0
+    2027-03-04,api,failed,fetch,mirror timed out after 30s
+    2027-03-04,db,skipped,,
+    2027-03-04,web,passed,,
+    """
+
+  expected = """
+    Since 2027-03-03: 2 to mend, 0 flaky, 1 cured, 0 left out.
+
+    To mend
+    F2 [open] fetch: mirror timed out after 30s
+        seen           2027-03-03 to 2027-03-04, in 2 runs of api
+        first night    2027-03-03
+        news           still open; stops 1 job; holds up F1
+    F1 [hidden] test: leak of 4096 bytes in image_cache
+        seen           2027-03-02, in 2 runs of api, legacy
+        first night    2027-03-02
+        news           still hidden; waits on F2
+
+    Cured
+    F3 [probably fixed] boot: kernel panic at 0x7f31a0
+        seen           2027-03-03, in 3 runs of db, legacy, web
+        first night    2027-03-03
+        news           was open; stops 1 job
+    """
+
+  check_output("--retired legacy --since 2027-03-03", rows, expected)
+}
+
+test "in the JSON, a retired job is neither awaited nor stopped" with scenarios {
+  rows = """
+    2027-03-01,legacy,passed,,
+    2027-03-01,web,passed,,
+    2027-03-02,legacy,failed,boot,kernel panic at 0x7f31a0
+    2027-03-02,web,failed,boot,kernel panic at 0x7f31a0
+    2027-03-03,web,failed,boot,kernel panic at 0x7f31a0
+    """
+
+  expected = [
+    `{"jobs":2,"runs":5,"faults":[`,
+    `{"id":"F1","status":"open","stage":"boot","recurrence_of":null,`,
+    `"possible":{"first_night":{"earliest":"2027-03-02","latest":"2027-03-02"},`,
+    `"last_night":{"earliest":"2027-03-03","latest":null}},`,
+    `"likely":{"first_night":{"earliest":"2027-03-02","latest":"2027-03-02"},`,
+    `"last_night":{"earliest":"2027-03-03","latest":null}},`,
+    `"jobs":["legacy","web"],"awaiting":["web"],"hidden_behind":[],"hides":[],`,
+    `"history":[{"night":"2027-03-02","job":"legacy","message":"kernel panic at 0x7f31a0"},`,
+    `{"night":"2027-03-02","job":"web","message":"kernel panic at 0x7f31a0"},`,
+    `{"night":"2027-03-03","job":"web","message":"kernel panic at 0x7f31a0"}]}],`,
+    `"briefing":{"since":"2027-03-02","to_mend":[`,
+    `{"fault":"F1","change":"unchanged","was":"open","is_flaky":false,`,
+    `"uncovered_from":[],"stops":["web"],"holds_up":[],"waits_on":[]}],`,
+    `"flaky":[],"cured":[],"left_out":[]}}`,
+  ].join("")
+
+  check_output("--retired legacy --since 2027-03-02 --json", rows, expected)
+}
