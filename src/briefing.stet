@@ -20,8 +20,11 @@ pub data Briefing {
   to_mend: List<News>,
   flaky: List<FlakyError>,
   cured: List<News>,
+  closed: List<News> = [],  // the JSON has this only if there are any
   left_out: List<Text>,
 }
+
+pub Briefing is Json { omits_defaults = true }
 
 pub data News {
   fault: Text,
@@ -101,14 +104,15 @@ fn arrange(faults: [Entry], all_news: [News], errors: [Size?], since: Date) -> B
     }
   }
 
-  var to_mend = List<News>(), cured = List<News>(), left_out = List<Text>()
-  var flaky = Map<Size?, List<Text>>()
+  var to_mend = List<News>(), cured = List<News>(), closed = List<News>()
+  var left_out = List<Text>(), flaky = Map<Size?, List<Text>>()
   for at, entry in faults {
     invariant every id: Text {
       times_in(faults[..at], id)
         == to_mend.count(news => news.fault == id)
           + flaky.values().sum(ids => ids.count(listed => listed == id))
           + cured.count(news => news.fault == id)
+          + closed.count(news => news.fault == id)
           + left_out.count(listed => listed == id)
     }
 
@@ -117,12 +121,13 @@ fn arrange(faults: [Entry], all_news: [News], errors: [Size?], since: Date) -> B
       :to_mend => to_mend.push(news)
       :flaky => flaky.get_or_insert(errors[at], []).push(entry.id)
       :cured => cured.push(news)
+      :closed => closed.push(news)
       :left_out => left_out.push(entry.id)
     }
   }
 
   to_mend.sort_by(news => -news.stops.size)
-  Briefing { since, to_mend, flaky: ranked_errors(flaky.values(), faults), cured, left_out }
+  Briefing { since, to_mend, flaky: ranked_errors(flaky.values(), faults), cured, closed, left_out }
 }
 
 // Takes the ids of each error's faults.
@@ -218,11 +223,12 @@ fn change_of(entry: Entry, was: Status?) -> Change {
   }
 }
 
-type Section = to_mend | flaky | cured | left_out
+type Section = to_mend | flaky | cured | closed | left_out
 
 fn section_of(entry: Entry, news: News, since: Date) -> Section {
   if entry.status is :open | :hidden { return :to_mend }
   if news.is_flaky { return :flaky }
   is_seen_since = entry.history.any(run => run.night > since)
-  if is_seen_since or news.was != entry.status { :cured } else { :left_out }
+  if not is_seen_since and news.was == entry.status { return :left_out }
+  if entry.status is :closed { :closed } else { :cured }
 }

@@ -128,7 +128,7 @@ fn model_briefing(lines: [Text], since: Int, retired: RetiredJobs) -> Briefing {
 
   to_mend = faults.filter(entry => entry.status == :open or entry.status == :hidden)
   flaky = faults.filter(entry => not to_mend.has(entry) and news[entry.id].is_flaky)
-  cured = faults.filter(entry => {
+  over = faults.filter(entry => {
     not (to_mend + flaky).has(entry)
       and (entry.history.any(run => run.night > date(since)) or news[entry.id].was != entry.status)
   })
@@ -139,8 +139,9 @@ fn model_briefing(lines: [Text], since: Int, retired: RetiredJobs) -> Briefing {
       to_mend.map(entry => news[entry.id]).filter(each => each.stops.size == count)
     }),
     flaky: model_flaky_errors(flaky, faults),
-    cured: cured.map(entry => news[entry.id]),
-    left_out: ids_of(faults.filter(entry => not (to_mend + flaky + cured).has(entry))),
+    cured: over.filter(entry => entry.status != :closed).map(entry => news[entry.id]),
+    closed: over.filter(entry => entry.status == :closed).map(entry => news[entry.id]),
+    left_out: ids_of(faults.filter(entry => not (to_mend + flaky + over).has(entry))),
   }
 }
 
@@ -206,4 +207,19 @@ test "a fault is uncovered only if all of its first jobs were stopped no later t
     each(("-Bb", "F1,F2"), ("a!b", "F1"), ("-.b", ""), ("-cb", ""), ("--b", ""), ("..-b", "F1"))
   news = briefing_of(["a-b", other_job], 1).to_mend.filter(news => news.change == :new)
   expect news[0].uncovered_from.join(",") == uncovered_from
+}
+
+test "a closed fault is news only if it was seen later, or its last awaited job has passed since" {
+  retired = retiring([true])
+  expect briefing_of(["b-"], 0, retired).left_out == ["F1"]
+  expect briefing_of(["-b"], 0, retired).closed[0].change == :new
+  expect briefing_of(["bb"], 0, retired).closed[0].was == Status.closed
+  expect briefing_of(["b-", "b."], 0, retired).closed[0].was == Status.open
+}
+
+test "a retired job's past runs still cure a fault, uncover one and make an error flaky" {
+  retired = retiring([true])
+  expect briefing_of(["b."], 0, retired).cured[0].was == Status.closed
+  expect briefing_of(["ab"], 0, retired).closed[0].uncovered_from == ["F1"]
+  expect briefing_of(["b.b.b"], 0, retired).flaky[0].faults == ["F1", "F2", "F3"]
 }

@@ -5,6 +5,7 @@ spec fn Briefing.times_listed(self, id: Str) -> Int {
   @to_mend.count(news => news.fault == id)
     + @flaky.sum(error => error.faults.count(listed => listed == id))
     + @cured.count(news => news.fault == id)
+    + @closed.count(news => news.fault == id)
     + @left_out.count(listed => listed == id)
 }
 

@@ -89,25 +89,35 @@ pub table Status | label: Str {
   hidden         | "hidden"
   probably_fixed | "probably fixed"
   fixed          | "fixed"
+  closed         | "closed"
 }
 
-// `is_hidden_since` says whether another fault has hidden it since it was last seen.
-pub fn status(fault: Fault, is_hidden_since: Bool) -> Status {
+// `is_hidden_since` says whether another fault has hidden it since it was last seen, and
+// `awaits_a_job` whether a job that isn't retired has yet to get past it.
+pub fn status(fault: Fault, is_hidden_since: Bool, awaits_a_job: Bool) -> Status {
   if possible(fault).clear_after is not none { return :fixed }
+
+  // Retiring a job ends the wait, but shows no cure.
+  if not awaits_a_job { return :closed }
   if likely(fault).clear_after is not none { return :probably_fixed }
   if is_hidden_since { :hidden } else { :open }
 }
 
 // A fault is called fixed exactly when each of its failed runs has been followed by a run of the
 // same job that got past its stage. Even "probably fixed" takes such a run, after all the failures.
-pub proof fn a_cure_needs_evidence(fault: Fault, jobs: [Job], is_hidden_since: Bool) {
+pub proof fn a_cure_needs_evidence(
+  fault: Fault,
+  jobs: [Job],
+  is_hidden_since: Bool,
+  awaits_a_job: Bool,
+) {
   require every seen in fault.history { seen.is_true(jobs) }
 
-  claim (status(fault, is_hidden_since) == :fixed) == every seen in fault.history {
+  claim (status(fault, is_hidden_since, awaits_a_job) == :fixed) == every seen in fault.history {
     any run in jobs[seen.job].runs { run.night > seen.night and is_evidence(run, fault.stage()) }
   }
 
-  claim if status(fault, is_hidden_since) == :probably_fixed {
+  claim if status(fault, is_hidden_since, awaits_a_job) == :probably_fixed {
     any seen in fault.history {
       any run in jobs[seen.job].runs {
         run.night > fault.last_seen() and is_evidence(run, fault.stage())

@@ -24,11 +24,18 @@ test "a job that passed while the fault was there doesn't narrow its likely nigh
 }
 
 test "a fault is fixed once every job that it hit has got past its stage" {
-  expect status(fault_b(["b.-", "b-c"]), each(false, true)) == :fixed
-  expect status(fault_b(["b..", each("b--", "b!!", "baa")]), each(false, true)) == :probably_fixed
+  expect status(fault_b(["b.-", "b-c"]), each(false, true), awaits_a_job: false) == :fixed
+  expect status(fault_b(["b..", each("b--", "b!!", "baa")]), each(false, true), awaits_a_job: true)
+    == :probably_fixed
 }
 
 test "no other run is a cure" {
   fault = fault_b([each("bb-", "bb!", "bba", "bbB"), "b..", "..."])
-  expect status(fault, false) == :open and status(fault, true) == :hidden
+  expect status(fault, false, awaits_a_job: true) == :open
+  expect status(fault, true, awaits_a_job: true) == :hidden
+}
+
+test "a fault that isn't fixed is closed once it awaits no job" {
+  fault = fault_b([each("b--", "baa", "bbb"), each("b..", "...")])
+  expect status(fault, each(false, true), awaits_a_job: false) == :closed
 }

@@ -1001,3 +1001,81 @@ test "in the JSON, a retired job is neither awaited nor stopped" with scenarios 
 
   check_output("--retired legacy --since 2027-03-02 --json", rows, expected)
 }
+
+test "a fault with no job left to await is closed, and never called fixed" with scenarios {
+  // With no job retired, these are hidden, probably fixed and open.
+  rows = """
+    2027-03-01,legacy,failed,test,leak in image cache
+    2027-03-02,legacy,failed,boot,kernel panic
+    2027-03-02,web,failed,boot,kernel panic
+    2027-03-03,legacy,failed,fetch,mirror timed out
+    2027-03-03,web,passed,,
+    """
+
+  expected = """
+    3 faults in 5 runs of 2 jobs: 3 closed.
+
+    F1 [closed] test: leak in image cache
+        seen           2027-03-01, in 1 run of legacy
+        first night    2027-03-01 or earlier
+        last night     2027-03-01 or later
+        maybe hidden   behind F2 on 2027-03-02, in legacy
+        maybe hidden   behind F3 on 2027-03-03, in legacy
+
+    F2 [closed] boot: kernel panic
+        seen           2027-03-02, in 2 runs of legacy, web
+        first night    2027-03-02 or earlier (likely 2027-03-02)
+        last night     2027-03-02 or later (likely 2027-03-02)
+        maybe hidden   behind F3 on 2027-03-03, in legacy
+        in front of    F1
+
+    F3 [closed] fetch: mirror timed out
+        seen           2027-03-03, in 1 run of legacy
+        first night    2027-03-03
+        last night     2027-03-03 or later
+        in front of    F1, F2
+    """
+
+  check_output("--retired legacy", rows, expected)
+}
+
+const retirement_rows = """
+  2027-03-01,api,failed,test,search is empty
+  2027-03-01,legacy,failed,test,leak in image cache
+  2027-03-02,api,passed,,
+  2027-03-02,legacy,failed,boot,kernel panic
+  """
+
+test "a briefing lists a closed fault neither to mend nor as cured" with scenarios {
+  expected = """
+    Since 2027-03-01: 0 to mend, 0 flaky, 1 cured, 1 closed, 1 left out.
+
+    Cured
+    F1 [fixed] test: search is empty
+        seen           2027-03-01, in 1 run of api
+        first night    2027-03-01 or earlier
+        news           was open
+
+    Closed
+    F3 [closed] boot: kernel panic
+        seen           2027-03-02, in 1 run of legacy
+        first night    2027-03-02
+        news           new
+    """
+
+  check_output("--retired legacy --since 2027-03-01", retirement_rows, expected)
+}
+
+test "the JSON gives the closed status, and the briefing's closed faults" with scenarios {
+  ending = [
+    `"closed":[{"fault":"F3","change":"new","was":null,"is_flaky":false,`,
+    `"uncovered_from":[],"stops":[],"holds_up":[],"waits_on":[]}],"left_out":["F2"]}}`,
+  ].join("")
+
+  input = "{header}{retirement_rows}\n"
+  with_tool(() => {
+    text =
+      run_command("-s boot,test --retired legacy --since 2027-03-01 --json", input: input).stdout
+    expect text.contains(`"id":"F2","status":"closed"`) and text.ends_with("{ending}\n")
+  })
+}

@@ -75,7 +75,7 @@ pub fn Report.of(
     stage = entry.stage_in(stages)
     entry.has_true_possible_nights(stage, jobs)
       and entry.has_true_likely_nights(stage, jobs)
-      and entry.has_true_status(stage, jobs)
+      and entry.has_true_status(stage, jobs, retired)
       and entry.has_true_jobs(stage, jobs, retired)
   }
 
@@ -211,19 +211,20 @@ fn describe(
 
   claim result.has_true_possible_nights(fault.stage(), jobs)
   claim result.has_true_likely_nights(fault.stage(), jobs)
-  claim result.has_true_status(fault.stage(), jobs)
+  claim result.has_true_status(fault.stage(), jobs, retired)
   claim result.has_true_jobs(fault.stage(), jobs, retired)
 
   is_hidden_since = covers.any(cover => cover.stop.night > fault.last_seen())
+  awaiting = awaited_jobs(fault, jobs, retired)
   entry = Entry {
     id: fault_id(position),
-    status: lifetimes.status(fault, is_hidden_since),
+    status: lifetimes.status(fault, is_hidden_since, awaits_a_job: not awaiting.is_empty()),
     stage: stages.name(fault.stage()),
     recurrence_of: links.recurrence_of.map(fault_id),
     possible: lifetime(fault, lifetimes.possible(fault)),
     likely: lifetime(fault, lifetimes.likely(fault)),
     jobs: job_names(fault.history.map(sighting => sighting.job), jobs),
-    awaiting: awaited_jobs(fault, jobs, retired),
+    awaiting,
     hidden_behind: hidings(fault, covers, jobs),
     hides: links.hides.map(fault_id),
     history: history_of(fault, jobs),
@@ -238,8 +239,8 @@ fn describe(
   proof possible_nights_are_true(entry, fault, jobs)
   proof likely_nights_are_true(entry, fault, jobs)
   proof hidings_keep_the_nights(entry, covers, fault, jobs)
-  proof the_status_is_true(entry, fault, is_hidden_since, jobs)
   proof the_jobs_are_true(entry, fault, jobs, retired)
+  proof the_status_is_true(entry, fault, is_hidden_since, jobs, retired)
   entry
 }
 

@@ -164,6 +164,8 @@ fn model_entry(
     id: "F{at + 1}",
     status: if uncured.is_empty() {
       :fixed
+    } else if awaited.is_empty() {
+      :closed
     } else if history.any(cell => cell.night == last.night and not uncured.has(cell)) {
       :probably_fixed
     } else if covers[at].any(cover => cover.stop.night > last.night) {
@@ -228,6 +230,25 @@ test "a report of similar errors agrees with the model" (sketch: SimilarSketch) 
 
 test "a report with retired jobs agrees with the model" (sketch: Sketch, is_retired: [Bool; 3]) {
   check_against_model(sketch.lines(), is_retired)
+}
+
+test "retiring jobs changes only the awaited jobs and the status" (
+  sketch: Sketch,
+  similar: SimilarSketch,
+  is_retired: [Bool; 3],
+) {
+  (jobs, stages) = (farm(each(sketch.lines(), similar.lines())), Stages.parse(stage_names))
+  before = Report.of(jobs, stages, 80, no_patterns, none_retired)
+  var after = Report.of(jobs, stages, 80, no_patterns, retiring(is_retired))
+  for at, entry in before.faults {
+    edit changed = after.faults[at]
+    is_over = changed.awaiting.is_empty() and entry.status != :fixed
+    expect changed.status == if is_over { :closed } else { entry.status }
+    changed.status = entry.status
+    changed.awaiting = entry.awaiting
+  }
+
+  expect after == before
 }
 
 fn csv_of(cells: [Cell]) -> Text {

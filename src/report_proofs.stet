@@ -52,11 +52,18 @@ proof fn likely_nights_are_true(entry: Entry, fault: Fault, jobs: [Job]) {
   claim entry.has_true_likely_nights(fault.stage(), jobs)
 }
 
-proof fn the_status_is_true(entry: Entry, fault: Fault, is_hidden_since: Bool, jobs: [Job]) {
-  require entry.shows(fault, jobs), entry.status == lifetimes.status(fault, is_hidden_since)
+proof fn the_status_is_true(
+  entry: Entry,
+  fault: Fault,
+  is_hidden_since: Bool,
+  jobs: [Job],
+  retired: RetiredJobs,
+) {
+  require entry.shows(fault, jobs), entry.has_true_jobs(fault.stage(), jobs, retired)
+  require entry.status == lifetimes.status(fault, is_hidden_since, not entry.awaiting.is_empty())
   require is_hidden_since == entry.is_hidden_after(fault.last_seen())
 
-  claim entry.has_true_status(fault.stage(), jobs)
+  claim entry.has_true_status(fault.stage(), jobs, retired)
 }
 
 proof fn the_jobs_are_true(entry: Entry, fault: Fault, jobs: [Job], retired: RetiredJobs) {

@@ -96,10 +96,12 @@ spec fn Entry.is_hidden_after(self, night: Int) -> Bool {
   }
 }
 
-spec fn Entry.has_true_status(self, stage: Int, jobs: [Job]) -> Bool {
+spec fn Entry.has_true_status(self, stage: Int, jobs: [Job], retired: RetiredJobs) -> Bool {
   opaque
   if every listed in @history { listed.is_cured(stage, jobs) } {
     @status == :fixed
+  } else if every listed in @history { listed.is_cured(stage, jobs) or retired.has(listed.job) } {
+    @status == :closed
   } else if any listed in @history {
     listed.day() == @last_seen() and listed.is_cured(stage, jobs)
   } {

@@ -9,16 +9,18 @@ pub fn render(brief: Briefing, findings: Report) -> Text {
     + section("To mend", brief.to_mend.flat_map(news => entry_lines(news, findings)))
     + section("Flaky", brief.flaky.map(flaky_line))
     + section("Cured", brief.cured.flat_map(news => entry_lines(news, findings)))
+    + section("Closed", brief.closed.flat_map(news => entry_lines(news, findings)))
 }
 
 fn summary(brief: Briefing) -> Text {
-  counts = [
+  var counts: List<Text> = [
     "{brief.to_mend.size.with_commas()} to mend",
     "{brief.flaky.sum(error => error.faults.size).with_commas()} flaky",
     "{brief.cured.size.with_commas()} cured",
-    "{brief.left_out.size.with_commas()} left out",
   ]
 
+  if not brief.closed.is_empty() { counts.push("{brief.closed.size.with_commas()} closed") }
+  counts.push("{brief.left_out.size.with_commas()} left out")
   "Since {brief.since}: {counts.join(", ")}."
 }
 
