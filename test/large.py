@@ -85,3 +85,17 @@ assert set(stops) == {entry["id"] for entry in found if entry["status"] in ("ope
 for entry in found:
     for run in entry["history"]:
         assert run["night"] != DATES[-1] or run["job"] in stops[entry["id"]], entry["id"]
+
+# Retiring half of the jobs closes the faults that await only those, and changes nothing else.
+retired = {f"job-{job:04}" for job in range(0, JOBS, 2)}
+options = ["--json", "--since", DATES[-2], "--retired", ",".join(sorted(retired))]
+after = json.loads(subprocess.check_output(command + options))
+assert len(after["faults"]) == len(found)
+assert any(entry["status"] == "closed" for entry in after["faults"])
+for entry, changed in zip(found, after["faults"]):
+    awaiting = [job for job in entry["awaiting"] if job not in retired]
+    status = "closed" if entry["awaiting"] and not awaiting else entry["status"]
+    assert changed == {**entry, "awaiting": awaiting, "status": status}, entry["id"]
+
+for news in after["briefing"]["to_mend"]:
+    assert set(news["stops"]) == stops[news["fault"]] - retired, news["fault"]
