@@ -15,6 +15,10 @@ pub fn find_all(
   jobs: [Job],
   retired: RetiredJobs,
 ) -> List<Blocking> {
+  claim every blocking in result {
+    every name in blocking.stops { not retired.has(name) }
+  }
+
   var found = List.filled(faults.size, Blocking {}), stopped_by = Map<Text, Size>()
   for job in jobs {
     if retired.has(job.name) { continue }

@@ -69,6 +69,16 @@ pub fn Briefing.of(
       == any entry in findings.faults { entry.id == id and needs_mending(entry) }
   }
 
+  // Retiring a job never passes for a cure.
+  claim every news in result.cured {
+    any entry in findings.faults { entry.id == news.fault and shows_a_cure(entry) }
+  }
+
+  // No fault stops a retired job.
+  claim every news in result.to_mend + result.cured + result.closed {
+    every name in news.stops { not retired.has(name) }
+  }
+
   // A fault is left out only if the reader already knows all about it.
   claim every id in result.left_out {
     any entry in findings.faults {
@@ -96,6 +106,11 @@ fn arrange(faults: [Entry], all_news: [News], errors: [Size?], since: Date) -> B
       == any entry in faults { entry.id == id and needs_mending(entry) }
   }
 
+  claim every news in result.cured {
+    any entry in faults { entry.id == news.fault and shows_a_cure(entry) }
+  }
+
+  claim every news in result.to_mend + result.cured + result.closed { all_news.has(news) }
   claim every id in result.left_out {
     any at in 0..faults.size {
       faults[at].id == id
@@ -174,6 +189,9 @@ fn gather_news(
   proved require statuses.size == findings.faults.size
   claim are_about(result, findings.faults)
   claim every at, news in result { news.was == statuses[at] }
+  claim every news in result {
+    every name in news.stops { not retired.has(name) }
+  }
 
   holders = findings.faults_by_run()
   blocks = blocking.find_all(findings.faults, holders, jobs, retired)

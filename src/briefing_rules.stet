@@ -18,6 +18,10 @@ spec fn are_about(all_news: [News], faults: [Entry]) -> Bool {
 
 spec fn needs_mending(entry: Entry) -> Bool { entry.status == :open or entry.status == :hidden }
 
+spec fn shows_a_cure(entry: Entry) -> Bool {
+  entry.status == :fixed or entry.status == :probably_fixed
+}
+
 // It wasn't seen after that night, and the earlier report gave its last run's fault the same
 // status.
 spec fn is_old_news(entry: Entry, since: Date, earlier: Report) -> Bool {

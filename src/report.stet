@@ -79,6 +79,11 @@ pub fn Report.of(
       and entry.has_true_jobs(stage, jobs, retired)
   }
 
+  // Nobody is sent to mend a fault that no run could cure, or told to drop one that a run could.
+  claim every entry in result.faults {
+    entry.awaiting.is_empty() == (entry.status == :fixed or entry.status == :closed)
+  }
+
   claim every at, entry in result.faults { is_id_of(entry.id, at) }
 
   // Every hiding is real, and none is missed.
@@ -213,6 +218,7 @@ fn describe(
   claim result.has_true_likely_nights(fault.stage(), jobs)
   claim result.has_true_status(fault.stage(), jobs, retired)
   claim result.has_true_jobs(fault.stage(), jobs, retired)
+  claim result.awaiting.is_empty() == (result.status == :fixed or result.status == :closed)
 
   is_hidden_since = covers.any(cover => cover.stop.night > fault.last_seen())
   awaiting = awaited_jobs(fault, jobs, retired)

@@ -52,6 +52,24 @@ proof fn likely_nights_are_true(entry: Entry, fault: Fault, jobs: [Job]) {
   claim entry.has_true_likely_nights(fault.stage(), jobs)
 }
 
+proof fn the_wait_ends_with_cures_or_retirement(
+  entry: Entry,
+  stage: Int,
+  jobs: [Job],
+  retired: RetiredJobs,
+) {
+  require entry.has_true_jobs(stage, jobs, retired)
+
+  claim entry.awaiting.is_empty()
+    == every listed in entry.history { listed.is_cured(stage, jobs) or retired.has(listed.job) }
+
+  prove every listed in entry.history {
+    listed.is_cured(stage, jobs) or retired.has(listed.job) or entry.awaiting.has(listed.job)
+  }
+
+  if entry.awaiting.first() is some(name) { prove entry.awaiting.has(name) }
+}
+
 proof fn the_status_is_true(
   entry: Entry,
   fault: Fault,
@@ -64,6 +82,9 @@ proof fn the_status_is_true(
   require is_hidden_since == entry.is_hidden_after(fault.last_seen())
 
   claim entry.has_true_status(fault.stage(), jobs, retired)
+  claim entry.awaiting.is_empty() == (entry.status == :fixed or entry.status == :closed)
+
+  the_wait_ends_with_cures_or_retirement(entry, fault.stage(), jobs, retired)
 }
 
 proof fn the_jobs_are_true(entry: Entry, fault: Fault, jobs: [Job], retired: RetiredJobs) {
