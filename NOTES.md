@@ -27,7 +27,7 @@
 13. Without `--since`, the report and its JSON have no trace of a briefing.
 14. A retired job is never awaited, and never counted as stopped.
 15. Retiring a job changes no fault's number, history, nights or hidings.
-16. Without `--retired`, no fault is closed, and the output has no trace of retirement.
+16. Without `--retired`, no fault is closed, and no output has a trace of retirement.
 
 ## Other rules
 - Only the jobs that a fault hit can show its cure, since most jobs pass whether it's there or not.
@@ -72,7 +72,8 @@
   "uncovered from".
 - "Holds up" and "waits on" can name a fault that's only counted, as flaky or left out.
 - A fault that was probably fixed is closed too, once only retired jobs are left to await.
-- A job is retired for all of the results. So a fault that hit only retired jobs is closed even if it
-  was seen last night, and a briefing doesn't announce a fault that retirement alone has closed.
+- A job is retired for all of the results. So an unfixed fault that hit only retired jobs is closed
+  even if it was seen last night, and a briefing doesn't announce an old fault that retirement alone
+  has closed.
 - A fault that still awaits a job stays hidden, even if it was only hidden in a retired one.
 - The value of `--retired` may begin with a dash. A job with a comma in its name can't be retired.

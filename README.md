@@ -50,6 +50,7 @@ These are three of the five faults in [the example's report](example/report.txt)
 | Status | Meaning |
 |-|-|
 | fixed | Every job that it hit has since got past its stage. |
+| closed | Some haven't, but all of those are [retired](#retiring-jobs). This goes before the three below. |
 | probably fixed | One of the last jobs to show it has, but others are still awaited. |
 | hidden | None of those last jobs has, and it's listed as hidden or maybe hidden since it was last seen. |
 | open | None of those last jobs has, and no hiding is listed since it was last seen. |
@@ -83,10 +84,28 @@ each may be a fault of its own. `--ignore PATTERNS` leaves such names out of the
   character other than `*` and those of names, is a bad command line.
 - The report still shows messages as they were written.
 
+## Retiring jobs
+
+`--retired JOBS` names jobs that will never run again, so that no fault waits for them:
+
+    tmp/faults --stages fetch,build,boot,test --retired legacy,arm-7 example/results.csv
+
+- Commas separate the names, and spaces around each are dropped. An empty one is a bad command line.
+  If the option is given several times, all of its names count.
+- A name has to match a job's whole name exactly, case included. One that isn't in the results has
+  no effect.
+- No fault awaits a retired job, or stops one in a briefing.
+- A fault that isn't fixed and has no job left to await is **closed** (`closed` in the JSON), as F3
+  is here. It's no longer to mend, but nothing shows that it has left the retired jobs, so it isn't
+  called fixed or cured, and its last night stays open-ended. Every other fault keeps its status.
+- A retired job's past runs still count everywhere else. No fault's number, history, nights or
+  hidings change.
+
 ## A morning briefing
 
 `--since NIGHT` prints a briefing in place of the report. NIGHT is the last night that you've
-already read about, and may lie outside the results. `--similarity` and `--ignore` apply as usual.
+already read about, and may lie outside the results. `--similarity`, `--ignore` and `--retired`
+apply as usual, and also to what a fault was.
 
     tmp/faults --stages fetch,build,boot,test --since 2027-03-04 example/results.csv
 
@@ -112,7 +131,8 @@ fault goes to the first of these that fits:
    at least three of them were last seen within the 30 nights that end with the farm's latest run.
    Each error gets one line, such as `test: race lost (4 faults, latest F9)`, which is about its
    faults in this section. Most faults come first, and then the lower latest number.
-3. **Cured**: it was seen after NIGHT, or its status isn't what it was. These go by number.
+3. **Cured**: it was seen after NIGHT, or its status isn't what it was. These go by number. Any
+   that are closed go under **Closed** instead, which the first line counts only if there are some.
 4. Otherwise it's left out, and only counted.
 
 | News | Meaning |
@@ -122,7 +142,7 @@ fault goes to the first of these that fits:
 | still STATUS, was STATUS | The status that the results up to and including NIGHT, taken alone, give to the fault that holds its last failed run of those nights. |
 | flaky | Its error is flaky. |
 | uncovered from | It's new or back, and in every job of its first night the previous run failed in the same stage or an earlier one. These are those runs' faults. |
-| stops | How many jobs have their latest run in its history. |
+| stops | How many jobs have their latest run in its history, leaving out retired ones. |
 | holds up | The other faults that await a job which it stops. |
 | waits on | The other faults that stop a job which it awaits. |
 
@@ -143,7 +163,8 @@ headings and nights. A flaky error's `message` is as it was written. Each NEWS h
      "uncovered_from": [], "stops": ["web"], "holds_up": ["F4"], "waits_on": []}
 
 `change` is `new`, `back`, `unchanged` (for "still") or `changed` (for "was"). `was` is `open`,
-`hidden`, `probably_fixed` or `fixed`, or null if it's new or back. `stops` has the jobs' names.
+`hidden`, `probably_fixed`, `fixed` or `closed`, or null if it's new or back. `stops` has the jobs'
+names. If any faults are under Closed, `"closed": [NEWS, ...]` follows `cured`.
 
 ## Speed
 
@@ -164,7 +185,8 @@ These are proved of the report that the command works out, for any runs. The cla
   other run is listed. A history is in order of night, and is never empty.
 - Each status is exactly as in the table above. A skipped or blocked run never counts as getting
   past a stage. A fault's jobs are just those that it hit, and the awaited ones are just those that
-  haven't got past its stage since.
+  haven't got past its stage since and aren't retired. It awaits no job just when it's fixed or
+  closed.
 - A fault's possible first nights are just those, up to its first sighting, from which one of its
   jobs went on to fail with it without getting past the stage. The likely ones are those for which
   all of its first jobs did. The same goes for its last nights, looking the other way.
@@ -186,8 +208,9 @@ patterns can't change whether a name matches.
 Of the briefing, it's proved that it lists each of the report's faults exactly once, and that those
 to mend are just the open and hidden ones. One is left out only if it wasn't seen after NIGHT, and
 the report of the results up to NIGHT gives the same status to the fault that holds its last failed
-run. The claims are on `Briefing.of`, and [src/briefing_rules.stet](src/briefing_rules.stet) defines
-their terms.
+run. Only fixed and probably fixed faults are listed as cured, and no fault stops a retired job. The
+claims are on `Briefing.of`, and [src/briefing_rules.stet](src/briefing_rules.stet) defines their
+terms.
 
 The proofs leave out how the files become rows, and stop before the report or the briefing is
 written as text or JSON. They don't rule out a panic: indexes and arithmetic are checked at run
@@ -201,9 +224,11 @@ Only tested:
 - "Same error as", "in front of", the totals, the order of the faults and of their other lists, that
   those have no repeats, and that errors in the same stage are otherwise left out of the hidings.
   Every field of a report is compared with a slow model.
-- The rest of a briefing: which faults are flaky and which cured, that all the others are left out,
-  the news, and the order. Every field is compared with a slow model. Also its text and JSON, its
-  speed, and that skipped and blocked rows and the order of rows don't change it.
+- The rest of a briefing: which faults are flaky, cured or under Closed, that all the others are
+  left out, the news, and the order. Every field is compared with a slow model. Also its text and
+  JSON, its speed, and that skipped and blocked rows and the order of rows don't change it.
+- Which names `--retired` gives, and that retiring jobs changes nothing in a report but the awaited
+  jobs and the statuses.
 - Reading every row of the CSV and its date, which rows are refused, the options and the exit codes.
 - The report's text, which is read back and compared with the report, and its JSON.
 - That the faults stay the same when rows are reordered or moved between files, or skipped and
