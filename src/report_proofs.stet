@@ -62,12 +62,6 @@ proof fn the_wait_ends_with_cures_or_retirement(
 
   claim entry.awaiting.is_empty()
     == every listed in entry.history { listed.is_cured(stage, jobs) or retired.has(listed.job) }
-
-  prove every listed in entry.history {
-    listed.is_cured(stage, jobs) or retired.has(listed.job) or entry.awaiting.has(listed.job)
-  }
-
-  if entry.awaiting.first() is some(name) { prove entry.awaiting.has(name) }
 }
 
 proof fn the_status_is_true(
