@@ -178,43 +178,57 @@ and memory of one.
 
 ## What's proved, and what's tested
 
-These are proved of the report that the command works out, for any runs. The claims are on
-`Report.of`, and [src/report_rules.stet](src/report_rules.stet) defines their terms.
+The proofs hold for any runs, but have two gaps:
 
-- Every failed run is listed exactly once, under its own stage and with its own message, and no
-  other run is listed. A history is in order of night, and is never empty.
-- Each status is exactly as in the table above. A skipped or blocked run never counts as getting
-  past a stage. A fault's jobs are just those that it hit, and the awaited ones are just those that
-  haven't got past its stage since and aren't retired. It awaits no job just when it's fixed or
-  closed.
-- A fault's possible first nights are just those, up to its first sighting, from which one of its
-  jobs went on to fail with it without getting past the stage. The likely ones are those for which
-  all of its first jobs did. The same goes for its last nights, looking the other way.
-- Each night and job of a hiding comes from a run that the other fault stopped, in the same stage or
-  an earlier one, while this one may have been there. "Hidden", "maybe hidden" and "same stage" are
-  always marked rightly.
-- No such run is left out if it stopped in an earlier stage, or between two sightings, or was that
-  job's nearest failure to one.
+- **Which failed runs make up one fault is only tested.** Nothing proves that different errors are
+  kept apart, or that one error isn't split into several faults. The rules below are proved of the
+  faults as the program has divided them.
+- The proofs start once the files have become rows, and stop before the text or JSON is written.
+  They don't rule out a panic: indexes and arithmetic are checked at run time.
 
-Of the input, it's proved that each row that's accepted adds its own run and changes no other, and
-that a run only counts as passed or failed if its row says so.
+Proved of the input:
 
-Of the grouping, it's proved that the same message in the same stage is always in one group,
-whichever jobs gave it and whatever the similarity. So are two that are left with the same words
-once the ignored names and the other noise are gone, counting the job's name as a word. It's also
-proved that comparing two messages' words applies the percentage exactly, and that the order of the
-patterns can't change whether a name matches.
+- Each row that's accepted adds its own run, and changes no other.
+- A run counts as passed or failed only if its row says so.
 
-Of the briefing, it's proved that it lists each of the report's faults exactly once, and that those
-to mend are just the open and hidden ones. One is left out only if it wasn't seen after NIGHT, and
-the report of the results up to NIGHT gives the same status to the fault that holds its last failed
-run. Only fixed and probably fixed faults are listed as cured, and no fault stops a retired job. The
-claims are on `Briefing.of`, and [src/briefing_rules.stet](src/briefing_rules.stet) defines their
-terms.
+Proved of the report (the claims are on `Report.of`, and
+[src/report_rules.stet](src/report_rules.stet) defines their terms):
 
-The proofs leave out how the files become rows, and stop before the report or the briefing is
-written as text or JSON. They don't rule out a panic: indexes and arithmetic are checked at run
-time.
+- Every failed run is in exactly one fault's history, with its own stage and message, and no other
+  run is in any. A history is in order of night, and is never empty.
+- Each status is exactly as in [the table of statuses](#reading-the-report). A skipped or blocked
+  run never counts as getting past a stage.
+- A fault's jobs are just those that it hit. It awaits just those that haven't got past its stage
+  since and aren't retired. So it awaits none if it's fixed or closed, and at least one otherwise.
+- A fault's first night may be any night up to the one when it was first seen. A night is ruled out
+  just when every job that it hit got past the stage on that night or later, before first showing
+  the fault. For the likely nights, it's enough that one of the jobs in which it was first seen did
+  so. The same goes for its last night, looking the other way.
+- Each night and job listed in a hiding comes from a real run. The other fault stopped that run, in
+  the same stage or an earlier one, while this one may have been there. "Hidden", "maybe hidden" and
+  "same stage" are always marked rightly.
+- Every such run that stopped in an earlier stage is listed. One in the same stage is listed if its
+  job showed the fault both before and after, or if it's the job's nearest failure before or after
+  showing it.
+
+Proved of the grouping, which sorts errors into groups before each group is divided into faults:
+
+- The same message in the same stage is always in one group, whichever jobs gave it and whatever the
+  similarity.
+- So are two messages in one stage that have the same words left, once the ignored names and the
+  other noise are gone. Here the job's name counts as a word. That the right things are dropped is
+  only tested.
+- When two messages' words are compared, the percentage is applied exactly.
+- The order of the patterns can't change whether a name matches.
+
+Proved of the briefing (the claims are on `Briefing.of`, and
+[src/briefing_rules.stet](src/briefing_rules.stet) defines their terms):
+
+- Each of the report's faults is in exactly one section, or else is counted as left out.
+- The faults to mend are just the open and hidden ones.
+- A fault is left out only if it wasn't seen after NIGHT, and its status is what it was then.
+- Only fixed and probably fixed faults are listed as cured.
+- No fault stops a retired job.
 
 Only tested:
 
@@ -225,8 +239,9 @@ Only tested:
   those have no repeats, and that errors in the same stage are otherwise left out of the hidings.
   Every field of a report is compared with a slow model.
 - The rest of a briefing: which faults are flaky, cured or under Closed, that all the others are
-  left out, the news, and the order. Every field is compared with a slow model. Also its text and
-  JSON, its speed, and that skipped and blocked rows and the order of rows don't change it.
+  left out, the news, and the order. Every field is compared with a slow model.
+- A briefing's text, JSON and speed, and that skipped and blocked rows and the order of rows don't
+  change it.
 - Which names `--retired` gives, and that retiring jobs changes nothing in a report but the awaited
   jobs and the statuses.
 - Reading every row of the CSV and its date, which rows are refused, the options and the exit codes.
