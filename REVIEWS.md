@@ -98,3 +98,69 @@ Each of these was seen, and follows the rules as they're written or is left open
 - **Should README.md's Speed give two more limits?** 100 patterns in `--ignore` took 200,000 errors
   of 20 words from 2 s to 30 s. And a year of just 100 jobs that never pass, with a random name in
   each error and two stages, took 1.2 GB and printed 217 MB, since hidings have no limit.
+
+## 2027-01-08, at b3ba350
+
+One more bug, again in what counts as a word. The code hasn't changed since the review above, so its
+three bugs and its questions still stand, and aren't repeated.
+
+### What was tried
+- What the last model left out: first and last nights, hidings, "in front of" and "uncovered from".
+  A new model also had the grouping at any similarity, "same error as" and flakiness. It agreed on
+  all 39,798 faults of 1,500 drawn farms, of up to 90 nights across a new year and a leap day.
+- CSV with stray quotes, short and long rows, bare CRs, NULs, blank lines and repeated columns, and
+  the line that an error names after a message of several lines. Pipes as files, a full disk, and
+  closed input or output. Each gave the right report or a clear refusal.
+- About 65 pairs of messages, mostly where two noise rules meet, and real Python tracebacks.
+- Jobs that run on different nights, frequent flakes, and jobs that are named in others' errors.
+- Three years of 5,000 jobs (7 s and 725 MB, or 20 s with the newest rows first), 5,000 files, and
+  up to 180,000 errors made from a few hundred words (28 s at worst). Nothing panicked.
+
+### Bugs
+Inputs have the same header and stages as above.
+
+**1. The name after /tmp/ is only dropped up to its first letter that isn't ASCII, so one error is a
+new fault each night, and `--ignore` with that name doesn't help.**
+
+    2027-03-01,api,failed,test,cannot open /tmp/prüfung-xkqzp
+    2027-03-02,api,failed,test,cannot open /tmp/prüfung-mwvtr
+
+- Right: one open fault, as there is with `prufung`. README.md says that the name after /tmp/ doesn't
+  count as a word, and that a name has "letters of any alphabet".
+- Seen: two faults, with F1 `[hidden]` behind F2. `/tmp/сборка-xkqzp` is split in the same way.
+- With `--ignore 'prüfung-*'` it's still two, against rule 9 of NOTES.md, though the same messages
+  with /srv/ for /tmp/ are then one. Add `--since 2027-03-01`, and it says `2 to mend`, and that F2
+  is `new; uncovered from F1`.
+
+### For the owner to decide
+Each of these was seen, and follows the rules as they're written. In the first three, a briefing says
+`0 to mend` while a job's latest run has an error that it has never got past.
+
+- **Should a fault that still stops jobs be Cured, or left out?** One nightly job and 100 weekly ones
+  fail the same way on 03-01, and the nightly one passes on 03-02. The fault is under Cured, with
+  `stops 100 jobs`. From the next morning it's only counted as left out, until one of the 100 runs.
+  If its error is flaky, the outage shows only as `mirror timed out (4 faults, latest F4)`.
+- **Should a job's own name join other jobs' errors?** On 03-01, `cache` and `shop` fail with `cannot
+  connect to cache`, and `db` and `web` with `cannot connect to db`. That's one fault, even at
+  `--similarity 100`, and the second message isn't under "also worded". When `cache` and `shop`
+  pass, it's Cured. Without the rows of `cache` and `db` there are two faults, and web's is to mend.
+- **Should a message that isn't UTF-8 get a warning?** In Windows-1251, `Отказано в доступе` and
+  `Недостаточно места на диске` have no words left, so they're one fault, and a pass in either job
+  puts it under Cured.
+- **Should a file's name be refused as a retired job?** If `$GONE` is empty, `--retired $GONE a.csv
+  b.csv` takes `a.csv` for a job, and reports on `b.csv` alone with no warning.
+- **Should an error that flakes every night be called flaky?** In 1,000 jobs over 30 nights, one that
+  hits 0.03% of runs is Flaky. At 0.5% it's a single fault, `still open` under To mend with no mark
+  of flakiness, though the jobs that it hits pass again.
+- **Should a traceback be compared, and shown, by its end?** Python's tracebacks for a
+  `FileNotFoundError` and a `PermissionError` from one `subprocess.run` are one fault, since their
+  frames outweigh the last line. The heading and "also worded" are cut to the same 200 bytes, and
+  name neither error.
+- **Should `--ignore` be able to split a fault?** The jobs `unit/runner-a` and `lint/runner-b` each
+  fail with their own name and `: disk full`. That's one fault, but two with `--ignore 'runner-*'`.
+- **Should an ignored name end where Japanese or Chinese text begins?** `runner-*` takes the whole
+  sentence from `pod runner-xkqzpが停止しました` and `pod runner-mwvtrでディスクがいっぱいです`, so
+  "stopped" and "disk full" are one fault.
+- **Should these be noise too?** Each splits a fault: a date in a name (`backup_31Mar2027`, though
+  README.md says that dates don't count), `a.m.` and `p.m.`, a UUID with `_` for `-`, and the name
+  after `/tmp//`, which a TMPDIR that ends in a slash gives.
