@@ -1,9 +1,7 @@
 # Notes
 
 ## Open questions about the spec
-- `--retired` is to close a fault that has no job left to await, but rule 1 and SPEC.md forbid
-  calling it fixed without a run past its stage. So it has a status of its own, *closed*, and a
-  briefing lists it under Closed and not under Cured. Are those the words that the owner wants?
+None.
 
 ## Rules that must always hold
 1. A fault is called fixed only after each job that it hit has got past the stage where it occurred.
