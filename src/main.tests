@@ -1079,3 +1079,66 @@ test "the JSON gives the closed status, and the briefing's closed faults" with s
     expect text.contains(`"id":"F2","status":"closed"`) and text.ends_with("{ending}\n")
   })
 }
+
+test "Japanese text after a number keeps two errors apart" with scenarios {
+  rows = """
+    2027-03-01,api,failed,test,30秒後にタイムアウトしました
+    2027-03-01,db,failed,test,120秒後にタイムアウトしました
+    2027-03-01,web,failed,test,3件のテストが失敗しました
+    2027-03-02,api,passed,,
+    2027-03-02,db,passed,,
+    2027-03-02,web,skipped,,
+    """
+
+  expected = """
+    Since 2027-03-01: 1 to mend, 0 flaky, 1 cured, 0 left out.
+
+    To mend
+    F2 [open] test: 3件のテストが失敗しました
+        seen           2027-03-01, in 1 run of web
+        first night    2027-03-01 or earlier
+        news           still open; stops 1 job
+
+    Cured
+    F1 [fixed] test: 30秒後にタイムアウトしました
+        seen           2027-03-01, in 2 runs of api, db
+        first night    2027-03-01 or earlier
+        news           was open
+    """
+
+  check_output("--since 2027-03-01", rows, expected)
+}
+
+test "a hash or an ignored name ends where Japanese text begins" with scenarios {
+  rows = """
+    2027-03-01,j1,failed,build,3a9f0c2のビルドに失敗しました
+    2027-03-01,j2,failed,build,b7e41d9のビルドに失敗しました
+    2027-03-01,j3,failed,boot,pod runner-xkqzpが停止しました
+    2027-03-01,j4,failed,boot,pod runner-ghwvtが停止しました
+    2027-03-01,j5,failed,boot,pod runner-mwvtrでディスクがいっぱいです
+    """
+
+  expected = """
+    3 faults in 5 runs of 5 jobs: 3 open.
+
+    F1 [open] build: 3a9f0c2のビルドに失敗しました
+        seen           2027-03-01, in 2 runs of j1, j2
+        first night    2027-03-01 or earlier
+        last night     2027-03-01 or later
+        awaiting       a run past build in j1, j2
+
+    F2 [open] boot: pod runner-xkqzpが停止しました
+        seen           2027-03-01, in 2 runs of j3, j4
+        first night    2027-03-01 or earlier
+        last night     2027-03-01 or later
+        awaiting       a run past boot in j3, j4
+
+    F3 [open] boot: pod runner-mwvtrでディスクがいっぱいです
+        seen           2027-03-01, in 1 run of j5
+        first night    2027-03-01 or earlier
+        last night     2027-03-01 or later
+        awaiting       a run past boot in j5
+    """
+
+  check_output("--ignore 'runner-*'", rows, expected)
+}
