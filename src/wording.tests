@@ -153,3 +153,53 @@ test "a pattern that matches nothing changes no wording" (pieces: List<Piece>) {
   message = "Größe /tmp/x/{pieces.map(piece => piece.text).join("")}"
   expect words_ignoring("runner-*", message) == words(message)
 }
+
+// Words in alphabets that have no case. Some have a mark, or a letter that only modifies another.
+table Caseless | text: Str {
+  japanese     | "秒後にタイムアウトしました"
+  lengthened   | "エラー"
+  voiced       | "ヒ\u{3099}ルト\u{3099}"
+  chinese      | "次"
+  thai         | "ไม่ได้"
+  hebrew       | "שגיאה"
+}
+
+// What may touch them: noise, and words in alphabets that have case.
+table Neighbor | text: Str {
+  number       | "30"
+  marked_digit | "3\u{fe0f}"
+  unit         | "212µs"
+  hash         | "3a9f0c2"
+  letter_hash  | "fbadcae"
+  address      | "0xdeadbeef"
+  uuid         | "f47ac10b-abcd-4372-a567-0e02b2c3d479"
+  month        | "March"
+  pod          | "runner-xkqzp"
+  accented     | "cafe\u{301}"
+  cyrillic     | "Узел"
+}
+
+test "text with no case is never dropped, whatever it's joined to" (
+  before: List<Neighbor>,
+  caseless: Caseless,
+  after: List<Neighbor>,
+) {
+  message = (before.map(each => each.text) + [caseless.text] + after.map(each => each.text)).join(
+    each("", "_", "-", ":", ".")
+  )
+  expect words(message).contains(caseless.text)
+}
+
+test "text with no case is read as if there were spaces around it" (
+  pairs: List<(Neighbor, Caseless)>,
+) {
+  parts = pairs.flat_map(((neighbor, caseless)) => [neighbor.text, caseless.text])
+  expect words(parts.join("")) == words(parts.join(" "))
+
+  patterns = each("runner-*", "узел,caf*", "エラー,ไม*,*\u{3099}", "3*")
+  expect words_ignoring(patterns, parts.join("")) == words_ignoring(patterns, parts.join(" "))
+}
+
+test "a word with no case is kept whole" (caseless: Caseless) {
+  expect words(caseless.text) == caseless.text
+}
