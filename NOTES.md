@@ -26,6 +26,7 @@ None.
 14. A retired job is never awaited, and never counted as stopped.
 15. Retiring a job changes no fault's number, history, nights or hidings.
 16. Without `--retired`, no fault is closed, and no output has a trace of retirement.
+17. Japanese or Chinese text is never dropped as part of a number or a hash.
 
 ## Other rules
 - Only the jobs that a fault hit can show its cure, since most jobs pass whether it's there or not.
@@ -49,6 +50,7 @@ None.
 - Terminal codes, and /tmp/ with the name after it, are dropped before the patterns of `--ignore` are
   tried. The job's own name and the other noise are dropped afterwards.
 - In a name or a pattern, as in a word, the digits are 0 to 9, and ß isn't the same as ss.
+- A letter has case if Unicode calls it upper, lower or title case. So º has, and ー hasn't.
 - A pattern that begins or ends with a dot is accepted, but matches nothing, since no name does.
 - If `--ignore` is given several times, all of its patterns count. Its value may begin with a dash.
 - "Also worded" leaves out messages that differ only in ignored names or other noise.

@@ -65,9 +65,19 @@ These are three of the five faults in [the example's report](example/report.txt)
   whole, with every failed run.
 
 Two errors are similar if they're in the same stage, and 80% of all their words are in both.
-`--similarity PERCENT` changes that. Numbers, hashes, dates, the name after /tmp/ and the job's own
-name don't count as words, so errors that differ only in a code such as 404 or 503 are grouped
-together.
+`--similarity PERCENT` changes that.
+
+## What counts as a word
+
+Numbers, hashes, dates, the name after /tmp/ and the job's own name don't count as words, so errors
+that differ only in a code such as 404 or 503 are grouped together. These rules can't always guess
+right, so each is given with its limits.
+
+- **Text with no case.** Wherever a letter that has no case, as in Japanese or Chinese, touches a
+  digit or a letter that has case, one word or name ends and another begins. Marks go with the
+  letter before them. So `30秒後にタイムアウトしました` loses only its 30.
+  - Such text isn't divided any further, so a whole sentence can be one word, and two that differ at
+    all share nothing. Units and dates in it, such as 秒 and 月, count as words.
 
 ## Naming your own noise
 
@@ -78,6 +88,9 @@ each may be a fault of its own. `--ignore PATTERNS` leaves such names out of the
 
 - A *name* is a longest stretch of letters of any alphabet (with their marks), digits, `_`, `-` and
   `.`, less any dots at its two ends. One that a pattern matches counts as a space.
+- A name also ends where a letter with no case touches a digit or a letter that has case. So
+  `runner-*` takes only `runner-xkqzp` from `runner-xkqzpが停止しました`, and no pattern matches
+  across such a place. A `_`, `-` or `.` in between joins them, so it takes all of `runner-が停止`.
 - A pattern has to match the whole name. `*` stands for any characters or none, every other
   character stands for itself, and case doesn't matter.
 - Commas separate the patterns, and spaces around each are dropped. One that's empty, or has a

@@ -1,7 +1,7 @@
 // The names that a farm says are noise in its messages, such as runner-*.
 import glob
 import unicode
-import ./wording
+import ./letters { is_name_char, split_at_breaks }
 
 pub type Patterns { caseless: List<Text> }
 
@@ -33,15 +33,18 @@ pub fn Patterns.is_empty(self) -> Bool { @caseless.is_empty() }
 
 // Puts a space in place of each name that a pattern matches.
 pub fn Patterns.blank_out(self, message: Str) -> Text {
-  var kept = "", rest = message
-  while not rest.is_empty() {
-    // A name neither begins nor ends with a dot.
-    (gap, after_gap) = unicode.split_prefix_where(rest, c => c == '.' or not is_name_char(c))
-    (stretch, _) = unicode.split_prefix_where(after_gap, is_name_char)
-    name = stretch.trim_chars(".")
-    kept.add(gap)
-    kept.add(if @matches(name) { " " } else { name })
-    rest = after_gap[name.size..]
+  var kept = ""
+  for piece in split_at_breaks(message) {
+    var rest = piece
+    while not rest.is_empty() {
+      // A name neither begins nor ends with a dot.
+      (gap, after_gap) = unicode.split_prefix_where(rest, c => c == '.' or not is_name_char(c))
+      (stretch, _) = unicode.split_prefix_where(after_gap, is_name_char)
+      name = stretch.trim_chars(".")
+      kept.add(gap)
+      kept.add(if @matches(name) { " " } else { name })
+      rest = after_gap[name.size..]
+    }
   }
 
   kept
@@ -57,8 +60,6 @@ pub proof fn order_makes_no_difference(a: Patterns, b: Patterns, name: Str) {
   require is_permutation(a.caseless, b.caseless)
   claim a.matches(name) == b.matches(name)
 }
-
-fn is_name_char(c: Char) -> Bool { wording.is_word_char(c) or c is '-' | '.' }
 
 // Lower case alone has two forms of Σ, and would take the one before a * for the end of a word.
 fn without_case(text: Str) -> Text { unicode.fold_simple(unicode.lower(text)) }

@@ -1,5 +1,6 @@
 // Reduces an error message to the words that stay the same from one run to the next.
 import unicode
+import ./letters { is_word_char, split_at_breaks }
 import ./patterns { Patterns }
 
 // A message's lasting words, in lower case, sorted and with no repeats.
@@ -15,7 +16,8 @@ pub spec fn are_ascending(words: [Text]) -> Bool {
 pub fn Wording.of(message: Str, job_name: Str, ignored: Patterns) -> Wording {
   // Temporary and ignored names go first, since they may have the job's name in them.
   text = without_name(plain_text(message, ignored), unicode.lower(job_name))
-  compounds = unicode.split_where(text, c => not is_word_char(c) and not is_joiner(c))
+  compounds = split_at_breaks(text)
+    .flat_map(piece => unicode.split_where(piece, c => not is_word_char(c) and not is_joiner(c)))
   var words = compounds.flat_map(lasting_words)
   words.sort()
   words.dedup()
@@ -34,13 +36,6 @@ fn plain_text(message: Str, ignored: Patterns) -> Text {
 
   // The lower case of Σ depends on the letters near it, so an ignored name has to be gone by then.
   unicode.lower(ignored.blank_out(without_temporary_names(uncolored.lower_ascii())))
-}
-
-pub fn is_word_char(c: Char) -> Bool {
-  unicode.is_letter(c)
-    or c.is_digit()
-    or c == '_'
-    or unicode.category(c) is :nonspacing_mark | :spacing_mark
 }
 
 // These join the parts of a UUID or a network address.
