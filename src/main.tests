@@ -1142,3 +1142,37 @@ test "a hash or an ignored name ends where Japanese text begins" with scenarios 
 
   check_output("--ignore 'runner-*'", rows, expected)
 }
+
+test "a long word after a number keeps two errors apart" with scenarios {
+  rows = """
+    2027-03-01,api,failed,boot,migration 001CreateUsers failed
+    2027-03-01,db,failed,boot,migration 002DropOrders failed
+    2027-03-01,web,failed,boot,migration 003CreateUsers failed
+    2027-03-01,j1,failed,test,request 01ARZ3NDEKTSV4RRFFQ69G5FAV lost at 0xdeadbeef on 25December after 30seconds
+    2027-03-01,j2,failed,test,request 01BX5ZZKBKACTAV9WEVGEMMVRZ lost at 0x7f31a0 on 1May after 212µs
+    """
+
+  expected = """
+    3 faults in 5 runs of 5 jobs: 3 open.
+
+    F1 [open] boot: migration 001CreateUsers failed
+        seen           2027-03-01, in 2 runs of api, web
+        first night    2027-03-01 or earlier
+        last night     2027-03-01 or later
+        awaiting       a run past boot in api, web
+
+    F2 [open] boot: migration 002DropOrders failed
+        seen           2027-03-01, in 1 run of db
+        first night    2027-03-01 or earlier
+        last night     2027-03-01 or later
+        awaiting       a run past boot in db
+
+    F3 [open] test: request 01ARZ3NDEKTSV4RRFFQ69G5FAV lost at 0xdeadbeef on 25December after 30seconds
+        seen           2027-03-01, in 2 runs of j1, j2
+        first night    2027-03-01 or earlier
+        last night     2027-03-01 or later
+        awaiting       a run past test in j1, j2
+    """
+
+  check_output("--similarity 100", rows, expected)
+}
