@@ -203,3 +203,47 @@ test "text with no case is read as if there were spaces around it" (
 test "a word with no case is kept whole" (caseless: Caseless) {
   expect words(caseless.text) == caseless.text
 }
+
+// None is a hex digit. One takes two bytes, one has a mark, and one gains a mark in lower case.
+table Letter | text: Str {
+  small      | "q"
+  capital    | "Z"
+  cyrillic   | "ж"
+  marked     | "u\u{308}"
+  dotted     | "İ"
+}
+
+test "after a number, eight or more letters are a word, and fewer are its unit" (
+  number: u32,
+  drawn: [Letter; 12],
+) {
+  count = each(0..=12)
+  name = drawn[..count].map(letter => letter.text).join("")
+  form = each("no NAME", "no x-NAME.sql", "no /db/NAME:12", "no 移行NAMEが失敗")
+  expect words(form.replace("NAME", "{number}{name}"))
+    == words(form.replace("NAME", if count >= 8 { name } else { "0" }))
+}
+
+test "a hash, an address, a date or an id is dropped even if it has many letters in a row" {
+  noise = each(
+    "1deadbeef",
+    "0xdeadbeef",
+    "0XFFFFFFFFUL",
+    "25December",
+    "1stSeptember",
+    "22ndJanuary",
+    "23rdFebruary",
+    "04thWednesday",
+    "30seconds",
+    "7zip",
+    "01ARZ3NDEKTSV4RRFFQ69G5FAV",
+    "01ARZNDEKTSVRRFFQ69G5FAV",
+  )
+
+  expect words("lost {noise}") == "lost"
+}
+
+test "a word after a number is kept if it only begins like an address or a date" {
+  expect words("0XmlParser 1MarchingCubes 2StopSeptember")
+    == "marchingcubes stopseptember xmlparser"
+}
