@@ -50,6 +50,8 @@ None.
 - Terminal codes, and /tmp/ with the name after it, are dropped before the patterns of `--ignore` are
   tried. The job's own name and the other noise are dropped afterwards.
 - In a name or a pattern, as in a word, the digits are 0 to 9, and ß isn't the same as ss.
+- Marks don't count toward the eight letters after a number. Such a word is an address if it begins
+  with 0x and four hex digits.
 - A letter has case if Unicode calls it upper, lower or title case. So º has, and ー hasn't.
 - A pattern that begins or ends with a dot is accepted, but matches nothing, since no name does.
 - If `--ignore` is given several times, all of its patterns count. Its value may begin with a dash.

@@ -77,7 +77,14 @@ right, so each is given with its limits.
   digit or a letter that has case, one word or name ends and another begins. Marks go with the
   letter before them. So `30秒後にタイムアウトしました` loses only its 30.
   - Such text isn't divided any further, so a whole sentence can be one word, and two that differ at
-    all share nothing. Units and dates in it, such as 秒 and 月, count as words.
+    all share no word. Units and dates in it, such as 秒 and 月, count as words.
+- **Letters after a number.** A word made of digits and then eight or more letters loses only its
+  digits, as `001CreateUsers` does, unless it's a hash, an address (`0xdeadbeef`) or an English date
+  (`25December`, `25thDecember`). With fewer letters, or more digits after them, it's dropped whole,
+  as are `30seconds`, `7zip` and `01ARZ3NDEKTSV4RRFFQ69G5FAV`.
+  - So `001AddUser` and `001CreateUsersV2` are lost, and so is `2027_001CreateUsers`, since all of
+    its parts begin with a digit. `30milliseconds` leaves a word, and so does a random id that
+    happens to have this shape.
 
 ## Naming your own noise
 

@@ -65,9 +65,10 @@ fn is_hex(word: Str, min_digits: Int) -> Bool {
 fn lasting_words(compound: Str) -> List<Text> {
   // "feed" is a word by itself, and hex in 4372-feed.
   min_digits = if has_digit(compound) { min_hex_digits } else { min_hash_digits }
-  unicode.split_where(compound, is_joiner)
-    .filter(word => not (is_number(word) or is_hex(word, min_digits) or calendar_words.has(word)))
-    .filter_map(lasting_part)
+  unicode.split_where(compound, is_joiner).filter_map(word => {
+    if is_hex(word, min_digits) or calendar_words.has(word) { return none }
+    if is_number(word) { word_after_digits(word) } else { lasting_part(word) }
+  })
 }
 
 fn has_digit(text: Str) -> Bool { text.bytes.any(byte => byte.is_digit()) }
@@ -78,6 +79,21 @@ fn is_number(word: Str) -> Bool {
     (part.get(0) is some(first) and first.is_digit())
       or (is_hex(part, min_hex_digits) and has_digit(part))
   })
+}
+
+// Fewer letters than this after a number are taken for its unit, as in 30seconds.
+const min_letters_after_digits = 8
+
+// Keeps the letters of 001createusers, but not those of 0xdeadbeef or 25december.
+fn word_after_digits(number: Str) -> Text? {
+  (_, rest) = unicode.split_prefix_where(number, c => c.is_digit())
+  if has_digit(rest) or rest.has('_') { return none }
+  if rest.char_list().count(unicode.is_letter) < min_letters_after_digits { return none }
+
+  is_address =
+    number.starts_with("0x") and is_hex(number[2..].first_bytes(min_hex_digits), min_hex_digits)
+  is_date = ["", "st", "nd", "rd", "th"].any(ending => calendar_words.has(rest.trim_prefix(ending)))
+  if is_address or is_date { none } else { rest }
 }
 
 // Keeps a name such as worker17 or build_a3f9c2e without its digits and ids, if any letter is left.
