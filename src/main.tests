@@ -1176,3 +1176,65 @@ test "a long word after a number keeps two errors apart" with scenarios {
 
   check_output("--similarity 100", rows, expected)
 }
+
+test "a job's name tells errors apart if other jobs give them too" with scenarios {
+  rows = """
+    2027-03-01,cache,failed,test,cannot connect to cache
+    2027-03-01,db,failed,test,cannot connect to db
+    2027-03-01,shop,failed,test,cannot connect to cache
+    2027-03-01,web,failed,test,cannot connect to db
+    2027-03-02,cache,passed,,
+    2027-03-02,shop,passed,,
+    """
+
+  expected = """
+    Since 2027-03-01: 1 to mend, 0 flaky, 1 cured, 0 left out.
+
+    To mend
+    F2 [open] test: cannot connect to db
+        seen           2027-03-01, in 2 runs of db, web
+        first night    2027-03-01 or earlier
+        news           still open; stops 2 jobs
+
+    Cured
+    F1 [fixed] test: cannot connect to cache
+        seen           2027-03-01, in 2 runs of cache, shop
+        first night    2027-03-01 or earlier
+        news           was open
+    """
+
+  check_output("--since 2027-03-01", rows, expected)
+}
+
+test "a job's name counts on any night and in \"also worded\", but not if all name themselves"
+    with scenarios {
+  rows = """
+    2027-03-01,arm-1,failed,build,arm-1: full
+    2027-03-01,arm-2,failed,build,arm-2: full
+    2027-03-01,mips-1,failed,build,mips-1: full
+    2027-03-01,mips-2,failed,build,mips-2: full
+    2027-03-01,cache,failed,test,cannot connect to cache
+    2027-03-01,db,failed,test,cannot connect to db
+    2027-03-02,shop,failed,test,cannot connect to cache
+    2027-03-02,web,failed,test,cannot connect to db
+    """
+
+  expected = """
+    2 faults in 8 runs of 8 jobs: 2 open.
+
+    F1 [open] build: arm-1: full
+        seen           2027-03-01, in 4 runs of arm-1, arm-2, mips-1, and 1 more
+        first night    2027-03-01 or earlier
+        last night     2027-03-01 or later
+        awaiting       a run past build in arm-1, arm-2, mips-1, and 1 more
+
+    F2 [open] test: cannot connect to cache
+        also worded    cannot connect to db
+        seen           2027-03-01 to 2027-03-02, in 4 runs of cache, db, shop, and 1 more
+        first night    2027-03-01 or earlier
+        last night     2027-03-02 or later
+        awaiting       a run past test in cache, db, shop, and 1 more
+    """
+
+  check_output("--similarity 60", rows, expected)
+}
