@@ -130,3 +130,85 @@ test "errors that differ only in ignored names are one symptom, in any jobs" (
     }
   }
 }
+
+// With "1" after it, a word is the same word, but isn't the name of a job.
+data Mention { word: Word, is_numbered: Bool }
+type Mentions = List<Mention> where it.size <= 2
+data Complaint { job: Word, is_late: Bool, mentions: Mentions }
+
+fn Complaint.as_written(self) -> Sample {
+  Sample { is_late: @is_late, words: @mentions.map(mention => mention.word) }
+}
+
+fn Complaint.names_itself(self) -> Bool {
+  @mentions.has(Mention { word: @job, is_numbered: false })
+}
+
+fn Complaint.as_compared(self, all: [Complaint]) -> Sample {
+  name_counts = all.any(other => {
+    other.job != @job
+      and not other.names_itself()
+      and look_alike(other.as_written(), @as_written(), 100)
+  })
+
+  kept = @mentions.filter(mention => name_counts or mention.is_numbered or mention.word != @job)
+  Sample { is_late: @is_late, words: kept.map(mention => mention.word) }
+}
+
+// Makes one complaint on each night, and returns each group's nights.
+fn grouped_complaints(complaints: [Complaint], similarity: Similarity) -> List<List<Int>> {
+  sightings = List.filled_by(complaints.size, night => {
+    complaint = complaints[night]
+    words =
+      complaint.mentions.map(each => "{each.word.name}{if each.is_numbered { "1" } else { "" }}")
+    Sighting {
+      job: Int(complaint.job),
+      night,
+      stage: if complaint.is_late { 1 } else { 0 },
+      message: words.join(" "),
+      clear_before: none,
+      clear_after: none,
+    }
+  })
+
+  group(sightings, Word.all.map(word => Job(word.name)), similarity, no_patterns)
+    .map(each => each.map(sighting => Int(sighting.night)))
+}
+
+fn check_complaints(complaints: [Complaint], similarity: Similarity) {
+  compared = complaints.map(complaint => complaint.as_compared(complaints))
+  var expected = List<List<Int>>()
+  for night, complaint in complaints {
+    same = expected.find_where(nights => {
+      nights.any(other => look_alike(complaints[other].as_written(), complaint.as_written(), 100))
+    })
+
+    similar =
+      expected.find_where(nights => look_alike(compared[nights[0]], compared[night], similarity))
+    if (same else similar) is some(at) { expected[at].push(night) } else { expected.push([night]) }
+  }
+
+  expect grouped_complaints(complaints, similarity) == expected
+}
+
+test "a job's name counts just where a plain model says so" (
+  complaints: List<Complaint>,
+  similarity: Similarity,
+) {
+  check_complaints(complaints, similarity)
+}
+
+test "no job's name joins different errors that another job gives too" (
+  complaints: List<Complaint>,
+) {
+  // The last job gives every error too, unless it's named there.
+  echoes = complaints.map(each => Complaint { ..each, job: :stuck })
+  all = complaints + echoes.filter(echo => not echo.names_itself())
+  for nights in grouped_complaints(all, 100) {
+    shared = nights.map(night => all[night]).filter(each => {
+      each.job != :stuck and not each.as_written().words.has(:stuck)
+    })
+
+    expect shared.all(each => look_alike(each.as_written(), shared[0].as_written(), 100))
+  }
+}

@@ -141,3 +141,20 @@ test "the text reads back as the report that it was made from" (sketch: Sketch) 
   expect paragraphs.size == 1 + findings.faults.size
   for at, entry in findings.faults { check_paragraph(paragraphs[1 + at], entry) }
 }
+
+test "the job's own name makes another wording just if another job gave it in that stage" {
+  (giver, night, stage) = (each("api", "web"), each(3, 9), each(1, 2))
+  long = "could not download the package index from mirror"
+
+  // The pass on night 5 puts night 9 in another fault.
+  var jobs = [Job("api"), Job("web")]
+  _ = jobs[0].add(Run { night: 1, outcome: :failed(1, long) })
+  _ = jobs[0].add(Run { night: 2, outcome: :failed(1, "{long} api") })
+  _ = jobs[0].add(Run { night: 5, outcome: :passed })
+  _ = jobs[if giver == "api" { 0 } else { 1 }].add(Run {
+    night,
+    outcome: :failed(stage, "{long} api1"),
+  })
+
+  expect rendered(jobs).contains("also worded") == (stage == 1 and giver == "web")
+}
