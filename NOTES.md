@@ -45,6 +45,8 @@ None.
   group for each stage.
 - A message with just the same words as an earlier one in its stage joins that one's group, even if
   one of the words is the name of either job.
+- A job names itself wherever its name could be dropped, even if that name is a number. It doesn't
+  inside a longer word, a terminal code, a temporary name or an ignored name.
 - A hash is four or more hex digits. It takes seven inside a name such as build_a3f9c2e, or if it's
   all letters and no - or : joins it to a digit. The job's name is kept inside a longer name.
 - Terminal codes, and /tmp/ with the name after it, are dropped before the patterns of `--ignore` are
@@ -59,7 +61,7 @@ None.
 - An error in the same stage is listed as hiding a fault only between two of its sightings in that
   job, or if it belongs to the same fault as the job's nearest failure before or after them.
 - Faults are numbered by the night, the stage and the job name in which they were first seen. More
-  results can join two faults, and so change the numbers.
+  results can join two faults or part one, and so change the numbers.
 - A night is a calendar date, so a range can include nights on which the farm didn't run.
 - One invalid row stops the command, with its line and no report.
 - A passed run that names a stage is invalid. A skipped or blocked run's stage and message are
@@ -67,7 +69,8 @@ None.
 - A file in which two columns have the same name is invalid, even if they're extra ones.
 - Bytes that aren't UTF-8 are read as U+FFFD. A job's name with that character in it is invalid.
 - A briefing's "was" repeats what the report on that night would have said. If later results join two
-  faults, it gives the status of the later one, so a fault that's open can be marked "was fixed".
+  faults, it gives the status of the later one, so a fault that's open can be marked "was fixed". Later
+  runs don't make a job's name count as a word in that report.
 - The 30 nights of a flaky error are calendar dates, and don't depend on `--since`. A run with a
   mistyped year in the future moves them.
 - A job with no earlier run wasn't uncovered, so a fault whose first night has one never says

@@ -85,6 +85,12 @@ right, so each is given with its limits.
   - So `001AddUser` and `001CreateUsersV2` are lost, and so is `2027_001CreateUsers`, since all of
     its parts begin with a digit. `30milliseconds` leaves a word, and so does a random id that
     happens to have this shape.
+- **The job's own name** counts as a word in its message if another job, on any night of the
+  results, failed in that stage with just the same words and without naming itself. Otherwise it's
+  dropped. This holds for "also worded" too.
+  - So `cannot connect to db` in the job `db` and `cannot connect to cache` in `cache` are one fault
+    until a third job gives one of them, and that can part them on earlier nights too. A job that
+    quotes another's error, such as `api crashed`, parts it from `web crashed` in `web`.
 
 ## Naming your own noise
 

@@ -1,6 +1,7 @@
 // Groups failed runs by symptom: the same stage, and a similar message.
 import ./jobs { Job, Stage }
 import ./patterns { Patterns }
+import ./phrases { Phrases }
 import ./sightings { Sighting, Slot, are_in_order, is_history, mentions }
 import ./wording { Wording, are_ascending }
 
@@ -50,8 +51,13 @@ pub fn group(
     }
   }
 
+  var phrases = Phrases<Stage>(), numbers = List<Size>()
+  for sighting in sightings {
+    numbers.push(phrases.add(sighting.stage, sighting.message, jobs[sighting.job].name, ignored))
+  }
+
   var catalog = Catalog { similarity }, groups = List<List<Sighting>>()
-  var by_message = Map<(Stage, List<Text>), Size>()
+  var by_phrase = Map<(Stage, Size), Size>()
   for at, sighting in sightings {
     invariant groups.size == catalog.symptoms.size
     invariant every i in 0..groups.size {
@@ -66,20 +72,13 @@ pub fn group(
       groups.sum(each => mentions(each, slot)) == mentions(sightings[..at], slot)
     }
 
-    invariant every key, known in by_message { is_in_stage(catalog.symptoms, known, key.0) }
-    invariant every i in 0..groups.size {
-      every member in groups[i] {
-        Wording.with_names(member.message, ignored) returns _
-          and by_message.get((member.stage, Wording.with_names(member.message, ignored).words)) == i
-      }
-    }
+    invariant every key, known in by_phrase { is_in_stage(catalog.symptoms, known, key.0) }
 
-    // "No route to db" loses a word in the job db, so a message is classified only once.
-    as_written = Wording.with_names(sighting.message, ignored)
-    symptom = by_message.get_or_insert_by((sighting.stage, as_written.words), () => {
+    // "No route to db" may lose a word in the job db, so a phrase is classified only once.
+    symptom = by_phrase.get_or_insert_by((sighting.stage, numbers[at]), () => {
       catalog.classify(
         sighting.stage,
-        Wording.of(sighting.message, jobs[sighting.job].name, ignored),
+        phrases.wording(numbers[at], sighting.message, jobs[sighting.job].name, ignored),
       )
     })
 

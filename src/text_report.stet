@@ -3,17 +3,27 @@ import printf
 import time { Date }
 import ./lifetimes { Status }
 import ./patterns { Patterns }
+import ./phrases { Phrases }
 import ./report { Entry, FailedRun, Hiding, Report, Window }
-import ./wording { Wording }
+import ./wording
 
 const max_listed = 3
 const max_message_bytes = 200
 
 pub fn render(findings: Report, ignored: Patterns) -> Text {
+  // A run of any fault can decide whether a job's name counts as a word in another.
+  var phrases = Phrases<Text>()
+  numbers = findings.faults.map(entry => {
+    entry.history.map(run => phrases.add(entry.stage, run.message, run.job, ignored))
+  })
+
   var text = "{summary(findings)}\n"
-  for entry in findings.faults {
+  for at, entry in findings.faults {
+    messages = one_of_each_wording(entry.history, numbers[at], phrases, ignored)
     text.add("\n")
-    for line in entry_lines(entry, ignored) { text.add("{printf.replace_control_chars(line)}\n") }
+    for line in entry_lines(entry, messages[1..]) {
+      text.add("{printf.replace_control_chars(line)}\n")
+    }
   }
 
   text
@@ -31,10 +41,9 @@ fn summary(findings: Report) -> Text {
   "{findings.faults.size.with_noun("fault")} in {scope}: {counts.join(", ")}."
 }
 
-fn entry_lines(entry: Entry, ignored: Patterns) -> List<Text> {
-  messages = one_of_each_wording(entry.history, ignored)
+fn entry_lines(entry: Entry, other_wordings: [Text]) -> List<Text> {
   var lines: List<Text> = [heading(entry)]
-  for message in shortened(messages[1..]) { lines.push(field("also worded", message)) }
+  for message in shortened(other_wordings) { lines.push(field("also worded", message)) }
   if entry.recurrence_of is some(id) { lines.push(field("same error as", id)) }
 
   lines.push(seen_line(entry))
@@ -71,12 +80,18 @@ fn hiding_line(hiding: Hiding) -> Text {
   field(label, "behind {hider} on {night_ranges(hiding.nights)}, in {short_list(hiding.jobs)}")
 }
 
-// Shows what was grouped as similar, leaving out messages that differ only in noise.
-fn one_of_each_wording(history: [FailedRun], ignored: Patterns) -> List<Text> {
-  var messages = Set<List<Text>>(), wordings = Set<List<Text>>(), shown = List<Text>()
-  for run in history {
-    if not messages.add(Wording.with_names(run.message, ignored).words) { continue }
-    if wordings.add(Wording.of(run.message, run.job, ignored).words) {
+// Shows what was grouped as similar, leaving out messages that differ only in noise. `numbers` has
+// each run's phrase.
+fn one_of_each_wording(
+  history: [FailedRun],
+  numbers: [Size],
+  phrases: Phrases<Text>,
+  ignored: Patterns,
+) -> List<Text> {
+  var seen = Set<Size>(), wordings = Set<List<Text>>(), shown = List<Text>()
+  for at, run in history {
+    if not seen.add(numbers[at]) { continue }
+    if wordings.add(phrases.wording(numbers[at], run.message, run.job, ignored).words) {
       shown.push(one_line(run.message))
     }
   }

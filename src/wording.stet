@@ -15,18 +15,27 @@ pub spec fn are_ascending(words: [Text]) -> Bool {
 
 pub fn Wording.of(message: Str, job_name: Str, ignored: Patterns) -> Wording {
   // Temporary and ignored names go first, since they may have the job's name in them.
-  text = without_name(plain_text(message, ignored), unicode.lower(job_name))
+  words_in(without_name(plain_text(message, ignored), unicode.lower(job_name)))
+}
+
+// This keeps the job's name, so it's the same in every job.
+pub fn Wording.with_names(message: Str, ignored: Patterns) -> Wording {
+  words_in(plain_text(message, ignored))
+}
+
+// Returns what `with_names` does, and whether `Wording.of` would find the job's name to drop.
+pub fn read_in_job(message: Str, job_name: Str, ignored: Patterns) -> (Wording, Bool) {
+  text = plain_text(message, ignored)
+  (words_in(text), without_name(text, unicode.lower(job_name)) != text)
+}
+
+fn words_in(text: Str) -> Wording {
   compounds = split_at_breaks(text)
     .flat_map(piece => unicode.split_where(piece, c => not is_word_char(c) and not is_joiner(c)))
   var words = compounds.flat_map(lasting_words)
   words.sort()
   words.dedup()
   Wording { words }
-}
-
-// This keeps the job's name, so it's the same in every job.
-pub fn Wording.with_names(message: Str, ignored: Patterns) -> Wording {
-  Wording.of(message, "", ignored)
 }
 
 // The message in lower case, without its terminal codes, temporary names and ignored names.
