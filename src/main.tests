@@ -1238,3 +1238,37 @@ test "a job's name counts on any night and in \"also worded\", but not if all na
 
   check_output("--similarity 60", rows, expected)
 }
+
+test "a terminal's link and title codes neither split nor join errors" with scenarios {
+  rows = """
+    2027-03-01,api,failed,build,cart.c:1:16: error: unused variable ‘total’ [\u{1b}]8;;https://gcc.gnu.org/onlinedocs/gcc/Warning-Options.html#index-Wunused-variable\u{7}-Werror=unused-variable\u{1b}]8;;\u{7}]
+    2027-03-01,db,failed,build,cart.c:1:16: error: unused variable ‘count’ [\u{1b}]8;;https://gcc.gnu.org/onlinedocs/gcc/Warning-Options.html#index-Wunused-variable\u{1b}\\-Werror=unused-variable\u{1b}]8;;\u{1b}\\]
+    2027-03-01,web,failed,build,cart.c:1:16: error: unused variable ‘total’ [-Werror=unused-variable]
+    2027-03-01,j1,failed,test,\u{1b}]0;root@hostxk: ~\u{7}disk full
+    2027-03-01,j2,failed,test,\u{1b}]0;root@hostzp: ~\u{7}disk full
+    """
+
+  expected = """
+    3 faults in 5 runs of 5 jobs: 3 open.
+
+    F1 [open] build: cart.c:1:16: error: unused variable ‘total’ [-Werror=unused-variable]
+        seen           2027-03-01, in 2 runs of api, web
+        first night    2027-03-01 or earlier
+        last night     2027-03-01 or later
+        awaiting       a run past build in api, web
+
+    F2 [open] build: cart.c:1:16: error: unused variable ‘count’ [-Werror=unused-variable]
+        seen           2027-03-01, in 1 run of db
+        first night    2027-03-01 or earlier
+        last night     2027-03-01 or later
+        awaiting       a run past build in db
+
+    F3 [open] test: disk full
+        seen           2027-03-01, in 2 runs of j1, j2
+        first night    2027-03-01 or earlier
+        last night     2027-03-01 or later
+        awaiting       a run past test in j1, j2
+    """
+
+  check_output("", rows, expected)
+}
