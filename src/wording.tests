@@ -247,3 +247,42 @@ test "a word after a number is kept if it only begins like an address or a date"
   expect words("0XmlParser 1MarchingCubes 2StopSeptember")
     == "marchingcubes stopseptember xmlparser"
 }
+
+// What may be on either side of a link or a title, including the halves of other codes.
+table Output | text: Str {
+  word       | "disk"
+  accented   | "prüfung"
+  space      | " "
+  temporary  | "/tmp/"
+  own_name   | "api-arm"
+  color      | "\u{1b}[1;31m"
+  half_color | "\u{1b}[1"
+  link       | "\u{1b}]8;;https://gcc.gnu.org/\u{7}"
+  title      | "\u{1b}]0;root@host: ~\u{1b}\\"
+  bell       | "\u{7}"
+  terminator | "\u{1b}\\"
+}
+
+test "no closed code changes a wording or what's shown, wherever it is and whatever it holds" (
+  before: List<Output>,
+  content: Text,
+  after: List<Output>,
+) {
+  (start, end) = (before.map(each => each.text).join(""), after.map(each => each.text).join(""))
+  inside = content.replace("\u{1b}", "").replace("\u{7}", "")
+  message = "{start}\u{1b}]{inside}{each("\u{7}", "\u{1b}\\")}{end}"
+  expect words(message) == words(start + end)
+  expect without_colors(message) == without_colors(start + end)
+}
+
+test "what lies between two codes stays" (text: Text) {
+  shown = text.replace("\u{1b}", "")
+  code = "\u{1b}]8;;x{each("\u{7}", "\u{1b}\\")}"
+  expect without_colors("{code}{shown}{code}") == shown
+}
+
+test "a code that isn't closed before the next ESC loses only its first two bytes" {
+  next = each("", "\u{1b}", "\u{1b}[0m", "\u{1b}]0;title\u{7}")
+  expect without_colors("no \u{1b}]0;disk{next}") == "no 0;disk"
+  expect without_colors("\u{1b}[1\u{1b}]0;disk\u{1b}]\u{7} full\u{7}") == "0;disk full\u{7}"
+}
