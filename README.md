@@ -91,6 +91,11 @@ right, so each is given with its limits.
   - So `cannot connect to db` in the job `db` and `cannot connect to cache` in `cache` are one fault
     until a third job gives one of them, and that can part them on earlier nights too. A job that
     quotes another's error, such as `api crashed`, parts it from `web crashed` in `web`.
+- **Terminal codes** are dropped, when comparing and in the text, while the JSON keeps messages as
+  written. A link or title code is dropped from ESC `]` to its closing BEL or ESC `\`. What lies
+  between two codes, such as a link's label, stays.
+  - One that isn't closed before any other ESC, as in a message that was cut short, loses only its
+    ESC `]`, and the rest counts as words.
 
 ## Naming your own noise
 

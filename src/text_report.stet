@@ -100,7 +100,7 @@ fn one_of_each_wording(
 }
 
 pub fn one_line(message: Str) -> Text {
-  line = wording.without_colors(message).words().list().join(" ")
+  line = wording.without_terminal_codes(message).words().list().join(" ")
   if line.is_empty() { return "(no message)" }
   if line.size > max_message_bytes { "{line.first_bytes(max_message_bytes)}..." } else { line }
 }

@@ -40,11 +40,11 @@ fn words_in(text: Str) -> Wording {
 
 // The message in lower case, without its terminal codes, temporary names and ignored names.
 fn plain_text(message: Str, ignored: Patterns) -> Text {
-  uncolored = without_colors(message)
-  if ignored.is_empty() { return without_temporary_names(unicode.lower(uncolored)) }
+  shown = without_terminal_codes(message)
+  if ignored.is_empty() { return without_temporary_names(unicode.lower(shown)) }
 
   // The lower case of Σ depends on the letters near it, so an ignored name has to be gone by then.
-  unicode.lower(ignored.blank_out(without_temporary_names(uncolored.lower_ascii())))
+  unicode.lower(ignored.blank_out(without_temporary_names(shown.lower_ascii())))
 }
 
 // These join the parts of a UUID or a network address.
@@ -122,15 +122,26 @@ const after_bracket = ascii_set_where(c => c is ' '..='?')
 const after_escape = ascii_set_where(c => c is ' '..='/')
 
 // Removes terminal codes such as ESC[1;31m and ESC(B, which would otherwise run into the next word.
-pub fn without_colors(message: Str) -> Text {
-  without_marked(message, "\u{1b}", rest => {
+pub fn without_terminal_codes(message: Str) -> Text {
+  without_marked(without_closed_codes(message), "\u{1b}", rest => {
     end = if rest.starts_with("[") {
       rest.skip(1, after_bracket)
     } else {
       rest.skip(0, after_escape)
     }
 
-    if rest.get(end) is some('0'..='~') { end + 1 } else { end }
+    if rest.get(end) is some('0'..='~') { rest[end + 1..] } else { rest[end..] }
+  })
+}
+
+const bell_or_escape = ascii_set("\u{7}\u{1b}")
+
+// Removes links and titles, from ESC] to BEL or ESC\. One with another ESC before that is kept.
+fn without_closed_codes(message: Str) -> Text {
+  without_marked(message, "\u{1b}]", rest => {
+    closing = rest[(rest.find_in(bell_or_escape) else rest.size)..]
+    after = closing.strip_prefix("\u{7}") else closing.strip_prefix("\u{1b}\\")
+    if after is some(text) { text } else { "\u{1b}]{rest}" }
   })
 }
 
@@ -138,14 +149,14 @@ const file_name_bytes = ascii_set_where(c => c.is_letter() or c.is_digit() or c 
 
 // Removes /tmp/ and the name after it, which is usually random.
 fn without_temporary_names(message: Str) -> Text {
-  without_marked(message, "/tmp/", rest => rest.skip(0, file_name_bytes))
+  without_marked(message, "/tmp/", rest => rest[rest.skip(0, file_name_bytes)..])
 }
 
-// Removes each marker, along with as many of the bytes after it as `size_of` says.
-fn without_marked(message: Str, marker: Str, size_of: fn(Str) -> Int) -> Text {
+// Removes each marker. `keep` is given the text from there to the next, and returns what's left.
+fn without_marked(message: Str, marker: Str, keep: fn(Str) -> Text) -> Text {
   var kept = ""
   for position, piece in message.split_text(marker).list() {
-    kept.add(if position == 0 { piece } else { piece[size_of(piece)..] })
+    if position == 0 { kept.add(piece) } else { kept.add(keep(piece)) }
   }
 
   kept

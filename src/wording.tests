@@ -272,17 +272,17 @@ test "no closed code changes a wording or what's shown, wherever it is and whate
   inside = content.replace("\u{1b}", "").replace("\u{7}", "")
   message = "{start}\u{1b}]{inside}{each("\u{7}", "\u{1b}\\")}{end}"
   expect words(message) == words(start + end)
-  expect without_colors(message) == without_colors(start + end)
+  expect without_terminal_codes(message) == without_terminal_codes(start + end)
 }
 
 test "what lies between two codes stays" (text: Text) {
   shown = text.replace("\u{1b}", "")
   code = "\u{1b}]8;;x{each("\u{7}", "\u{1b}\\")}"
-  expect without_colors("{code}{shown}{code}") == shown
+  expect without_terminal_codes("{code}{shown}{code}") == shown
 }
 
 test "a code that isn't closed before the next ESC loses only its first two bytes" {
   next = each("", "\u{1b}", "\u{1b}[0m", "\u{1b}]0;title\u{7}")
-  expect without_colors("no \u{1b}]0;disk{next}") == "no 0;disk"
-  expect without_colors("\u{1b}[1\u{1b}]0;disk\u{1b}]\u{7} full\u{7}") == "0;disk full\u{7}"
+  expect without_terminal_codes("no \u{1b}]0;disk{next}") == "no 0;disk"
+  expect without_terminal_codes("\u{1b}[1\u{1b}]0;disk\u{1b}]\u{7} full\u{7}") == "0;disk full\u{7}"
 }
