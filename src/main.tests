@@ -1272,3 +1272,37 @@ test "a terminal's link and title codes neither split nor join errors" with scen
 
   check_output("", rows, expected)
 }
+
+test "the name after /tmp/ is dropped in any alphabet" with scenarios {
+  rows = """
+    2027-03-01,api,failed,test,cannot open /tmp/prüfung-xkqzp
+    2027-03-02,api,failed,test,cannot open /tmp/prüfung-mwvtr
+    2027-03-03,api,failed,test,cannot open /tmp/сборка-ghwvt
+    2027-03-03,db,failed,boot,/tmp/xkqzpを開けません
+    2027-03-03,web,failed,boot,/tmp/mwvtrが一杯です
+    """
+
+  expected = """
+    3 faults in 5 runs of 3 jobs: 3 open.
+
+    F1 [open] test: cannot open /tmp/prüfung-xkqzp
+        seen           2027-03-01 to 2027-03-03, in 3 runs of api
+        first night    2027-03-01 or earlier
+        last night     2027-03-03 or later
+        awaiting       a run past test in api
+
+    F2 [open] boot: /tmp/xkqzpを開けません
+        seen           2027-03-03, in 1 run of db
+        first night    2027-03-03 or earlier
+        last night     2027-03-03 or later
+        awaiting       a run past boot in db
+
+    F3 [open] boot: /tmp/mwvtrが一杯です
+        seen           2027-03-03, in 1 run of web
+        first night    2027-03-03 or earlier
+        last night     2027-03-03 or later
+        awaiting       a run past boot in web
+    """
+
+  check_output(each("", "--ignore 'prüfung-*'"), rows, expected)
+}
