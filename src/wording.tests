@@ -286,3 +286,22 @@ test "a code that isn't closed before the next ESC loses only its first two byte
   expect without_terminal_codes("no \u{1b}]0;disk{next}") == "no 0;disk"
   expect without_terminal_codes("\u{1b}[1\u{1b}]0;disk\u{1b}]\u{7} full\u{7}") == "0;disk full\u{7}"
 }
+
+// Each word is followed by the joiner, so that words with and without case make one name.
+test "no temporary name in any alphabet changes a wording, whatever is beside it" (
+  parts: List<(Letter, Caseless)>,
+  last: Neighbor,
+) {
+  joiner = each("-", "_", ".")
+  name = parts.flat_map(((letter, caseless)) => [letter.text, caseless.text]) + [last.text]
+  form = each("no /tmp/NAME", "ΟΔΟΣ/tmp/NAME/out", "/tmp/NAME:Σ", "a/tmp/NAMEを開けません")
+  message = form.replace("NAME", name.join(joiner))
+  expect words(message) == words(form.replace("NAME", "x"))
+  expect words_ignoring("q*,ж*", message) == words(message)
+}
+
+test "a temporary name ends where an ignored one does" (caseless: Caseless, neighbor: Neighbor) {
+  (first, second) = each((caseless.text, neighbor.text), (neighbor.text, caseless.text))
+  expect words("no/tmp/{first}{second} left") == words("no {second} left")
+  expect words("ファイル/tmp/{first}{second}") == words("ファイル {second}")
+}
