@@ -27,7 +27,8 @@ None.
 15. Retiring a job changes no fault's number, history, nights or hidings.
 16. Without `--retired`, no fault is closed, and no output has a trace of retirement.
 17. Japanese or Chinese text is never dropped as part of a number or a hash.
-18. Two errors in one stage that differ only in closed terminal codes are always grouped together.
+18. Two errors in one stage that differ only in closed terminal codes, or in the name after /tmp/,
+    are always grouped together.
 
 ## Other rules
 - Only the jobs that a fault hit can show its cure, since most jobs pass whether it's there or not.

@@ -96,6 +96,10 @@ right, so each is given with its limits.
   between two codes, such as a link's label, stays.
   - One that isn't closed before any other ESC, as in a message that was cut short, loses only its
     ESC `]`, and the rest counts as words.
+- **The name after /tmp/** is dropped whole, in any alphabet. It ends where a name ends for
+  [`--ignore`](#naming-your-own-noise), so `/tmp/xkqzpを開けません` keeps its Japanese.
+  - Text with no case is taken for part of the name if it follows the slash, other such text, `_`,
+    `-` or `.`, so `/tmp/が一杯です` has no words. And `/tmp/報告xkqzp` keeps its random end.
 
 ## Naming your own noise
 

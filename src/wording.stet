@@ -1,6 +1,6 @@
 // Reduces an error message to the words that stay the same from one run to the next.
 import unicode
-import ./letters { is_word_char, split_at_breaks }
+import ./letters { is_name_char, is_word_char, split_at_breaks }
 import ./patterns { Patterns }
 
 // A message's lasting words, in lower case, sorted and with no repeats.
@@ -40,11 +40,9 @@ fn words_in(text: Str) -> Wording {
 
 // The message in lower case, without its terminal codes, temporary names and ignored names.
 fn plain_text(message: Str, ignored: Patterns) -> Text {
-  shown = without_terminal_codes(message)
-  if ignored.is_empty() { return without_temporary_names(unicode.lower(shown)) }
-
-  // The lower case of Σ depends on the letters near it, so an ignored name has to be gone by then.
-  unicode.lower(ignored.blank_out(without_temporary_names(shown.lower_ascii())))
+  // The lower case of Σ depends on the letters near it, so those names have to be gone by then.
+  text = without_temporary_names(without_terminal_codes(message).lower_ascii())
+  if ignored.is_empty() { unicode.lower(text) } else { unicode.lower(ignored.blank_out(text)) }
 }
 
 // These join the parts of a UUID or a network address.
@@ -145,11 +143,15 @@ fn without_closed_codes(message: Str) -> Text {
   })
 }
 
-const file_name_bytes = ascii_set_where(c => c.is_letter() or c.is_digit() or c is '_' | '-' | '.')
-
 // Removes /tmp/ and the name after it, which is usually random.
 fn without_temporary_names(message: Str) -> Text {
-  without_marked(message, "/tmp/", rest => rest[rest.skip(0, file_name_bytes)..])
+  without_marked(message, "/tmp/", rest => {
+    (stretch, after) = unicode.split_prefix_where(rest, is_name_char)
+    name = split_at_breaks(stretch)[0]
+
+    // A word that begins at a break mustn't run into the one before /tmp/.
+    if name == stretch { after } else { " {rest[name.size..]}" }
+  })
 }
 
 // Removes each marker. `keep` is given the text from there to the next, and returns what's left.
