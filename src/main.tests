@@ -1306,3 +1306,39 @@ test "the name after /tmp/ is dropped in any alphabet" with scenarios {
 
   check_output(each("", "--ignore 'prüfung-*'"), rows, expected)
 }
+
+test "a job's name is kept inside a longer word in any alphabet that has case" with scenarios {
+  rows = """
+    2027-03-01,тест,failed,test,тесты не найдены в каталоге
+    2027-03-02,shop,failed,test,тесты не найдены в этом каталоге
+    2027-03-01,api,failed,build,apiが停止しました
+    2027-03-01,web,failed,build,webが停止しました
+    2027-03-01,cache,failed,boot,container cache-1 wrote no cache.log
+    2027-03-01,db,failed,boot,container db-1 wrote no db.log
+    """
+
+  expected = """
+    3 faults in 6 runs of 6 jobs: 3 open.
+
+    F1 [open] build: apiが停止しました
+        seen           2027-03-01, in 2 runs of api, web
+        first night    2027-03-01 or earlier
+        last night     2027-03-01 or later
+        awaiting       a run past build in api, web
+
+    F2 [open] boot: container cache-1 wrote no cache.log
+        seen           2027-03-01, in 2 runs of cache, db
+        first night    2027-03-01 or earlier
+        last night     2027-03-01 or later
+        awaiting       a run past boot in cache, db
+
+    F3 [open] test: тесты не найдены в каталоге
+        also worded    тесты не найдены в этом каталоге
+        seen           2027-03-01 to 2027-03-02, in 2 runs of shop, тест
+        first night    2027-03-01 or earlier
+        last night     2027-03-02 or later
+        awaiting       a run past test in shop, тест
+    """
+
+  check_output("", rows, expected)
+}
