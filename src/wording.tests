@@ -305,3 +305,35 @@ test "a temporary name ends where an ignored one does" (caseless: Caseless, neig
   expect words("no/tmp/{first}{second} left") == words("no {second} left")
   expect words("ファイル/tmp/{first}{second}") == words("ファイル {second}")
 }
+
+// What may touch a job's name, and whether that makes it part of a longer word.
+table Touch       | text: Str         | keeps_name: Bool {
+  nothing         | ""                | false
+  dash            | "-"               | false
+  dot             | "."               | false
+  quote           | "’"               | false
+  japanese        | "が"              | false
+  lengthener      | "ー"              | false
+  marked_japanese | "か\u{3099}"      | false
+  ascii           | "x"               | true
+  digit           | "7"               | true
+  underscore      | "_"               | true
+  cyrillic        | "Ы"               | true
+  four_bytes      | "\u{10428}"       | true
+  marked          | "u\u{308}\u{304}" | true
+}
+
+fn keeps_name(message: Str, job_name: Str) -> Bool {
+  Wording.of(message, job_name, no_patterns) == Wording.with_names(message, no_patterns)
+}
+
+test "a job's name is kept just where it's part of a longer word" (before: Touch, after: Touch) {
+  name = each("api", "Тест", "cafe\u{301}", "試験", "試験a")
+  expect keeps_name("no {before.text}{name}{after.text} left", name)
+    == (before.keeps_name or after.keeps_name)
+}
+
+test "a mark on a job's last letter keeps the name if that letter has case" {
+  expect keeps_name("no cafe\u{301}", "cafe") and keeps_name("no чаи\u{306}", "чаи")
+  expect not keeps_name("no ビルト\u{3099}", "ビルト")
+}
