@@ -50,7 +50,10 @@ None.
 - A job names itself wherever its name could be dropped, even if that name is a number. It doesn't
   inside a longer word, a terminal code, a temporary name or an ignored name.
 - A hash is four or more hex digits. It takes seven inside a name such as build_a3f9c2e, or if it's
-  all letters and no - or : joins it to a digit. The job's name is kept inside a longer name.
+  all letters and no - or : joins it to a digit.
+- The job's name is kept wherever a digit, _, a letter that has case or such a letter's mark touches
+  it. Beside a letter with no case, a - or a ., it's dropped, since api-1 and api.log usually mean
+  the job itself.
 - Terminal codes, and /tmp/ with the name after it, are dropped before the patterns of `--ignore` are
   tried. The job's own name and the other noise are dropped afterwards.
 - In a name or a pattern, as in a word, the digits are 0 to 9, and ß isn't the same as ss.

@@ -91,6 +91,10 @@ right, so each is given with its limits.
   - So `cannot connect to db` in the job `db` and `cannot connect to cache` in `cache` are one fault
     until a third job gives one of them, and that can part them on earlier nights too. A job that
     quotes another's error, such as `api crashed`, parts it from `web crashed` in `web`.
+- **A job's name in a longer word** is kept, wherever a digit, `_`, a letter that has case in any
+  alphabet, or such a letter's mark touches it. Beside a letter with no case, a `-` or a `.`, it's
+  still dropped, since `api-1` and `api.log` usually mean the job itself.
+  - So the job `api` also loses its name from `api-gateway`, and the job `試験` from `試験場`.
 - **Terminal codes** are dropped, when comparing and in the text, while the JSON keeps messages as
   written. A link or title code is dropped from ESC `]` to its closing BEL or ESC `\`. What lies
   between two codes, such as a link's label, stays.

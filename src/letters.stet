@@ -45,3 +45,20 @@ pub fn split_at_breaks(text: Str) -> List<Str> {
   pieces.push(text[start..])
   pieces
 }
+
+// Whether a digit, an underscore, a letter with case or such a letter's mark touches that part.
+pub fn is_in_longer_word(text: Str, start: Int, end: Int) -> Bool {
+  if [text.get(start - 1), text.get(end)].any(byte => byte is some('0'..='9' | '_')) { return true }
+  if ends_with_cased(text[..start]) { return true }
+
+  next = text[end..].chars.first() else return false
+  if is_mark(next) { ends_with_cased(text[..end]) } else { kind_of(next) == :cased }
+}
+
+const max_char_bytes = 4
+
+// Marks may follow the letter.
+fn ends_with_cased(text: Str) -> Bool {
+  (unmarked, _) = unicode.split_suffix_where(text, is_mark)
+  unmarked.last_bytes(max_char_bytes).chars.last() is some(c) and kind_of(c) == :cased
+}

@@ -1,6 +1,6 @@
 // Reduces an error message to the words that stay the same from one run to the next.
 import unicode
-import ./letters { is_name_char, is_word_char, split_at_breaks }
+import ./letters { is_in_longer_word, is_name_char, is_word_char, split_at_breaks }
 import ./patterns { Patterns }
 
 // A message's lasting words, in lower case, sorted and with no repeats.
@@ -170,15 +170,10 @@ fn without_name(message: Str, name: Str) -> Text {
   while not name.is_empty() and message[start..].find_bytes(name) is some(offset) {
     found = start + offset
     end = found + name.size
-    is_in_word = is_word_byte(message.get(found - 1)) or is_word_byte(message.get(end))
     kept.add(message[start..found])
-    kept.add(if is_in_word { name } else { " " })
+    kept.add(if is_in_longer_word(message, found, end) { name } else { " " })
     start = end
   }
 
   kept + message[start..]
-}
-
-fn is_word_byte(neighbor: u8?) -> Bool {
-  neighbor is some(byte) and (byte.is_letter() or byte.is_digit() or byte == '_')
 }
