@@ -1,22 +1,25 @@
 // What words and names are made of, and where one ends and the next begins with nothing in between.
 import unicode
 
+type Kind = cased | caseless | mark | digit | other
+
+fn kind_of(c: Char) -> Kind {
+  match unicode.category(c) {
+    :lowercase_letter | :uppercase_letter | :titlecase_letter => :cased
+    // A few of these are lower case, such as the º of 1º.
+    :other_letter | :modifier_letter => if unicode.is_lower(c) { :cased } else { :caseless }
+    :nonspacing_mark | :spacing_mark => :mark
+    else => if c.is_digit() { :digit } else { :other }
+  }
+}
+
 pub fn is_word_char(c: Char) -> Bool {
   unicode.is_letter(c) or c.is_digit() or c == '_' or is_mark(c)
 }
 
 pub fn is_name_char(c: Char) -> Bool { is_word_char(c) or c is '-' | '.' }
 
-fn is_mark(c: Char) -> Bool { unicode.category(c) is :nonspacing_mark | :spacing_mark }
-
-type Kind = cased | caseless | digit | other
-
-fn kind_of(c: Char) -> Kind {
-  if c.is_digit() { return :digit }
-  if not unicode.is_letter(c) { return :other }
-  has_case = unicode.is_lower(c) or unicode.is_upper(c) or unicode.category(c) is :titlecase_letter
-  if has_case { :cased } else { :caseless }
-}
+fn is_mark(c: Char) -> Bool { kind_of(c) == :mark }
 
 // Japanese and Chinese have no spaces, so there this is all that ends a number or a name.
 table is_break(before: Kind, after: Kind) -> Bool {
@@ -31,9 +34,9 @@ pub fn split_at_breaks(text: Str) -> List<Str> {
 
   var pieces = List<Str>(), start = 0, before = Kind.other
   for (at, c) in unicode.char_indices(text) {
-    if is_mark(c) { continue }  // It goes with the letter before it.
-
     kind = kind_of(c)
+    if kind == :mark { continue }  // It goes with the letter before it.
+
     if is_break(before, kind) {
       pieces.push(text[start..at])
       start = at
