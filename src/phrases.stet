@@ -15,8 +15,18 @@ type Witnesses = nobody | only(Text) | several
 
 pub fn Phrases.new() -> Phrases<S> { Phrases { numbers: Map(), witnesses: [] } }
 
+pub spec fn Phrases.number_of(self, stage: S, words: List<Text>) -> Size? {
+  @numbers.get((stage, words))
+}
+
 // Notes a failed run, and returns the number of its phrase.
 pub fn Phrases.add(edit self, stage: S, message: Str, job_name: Str, ignored: Patterns) -> Size {
+  claim Wording.with_names(message, ignored) returns _
+    and @number_of(stage, Wording.with_names(message, ignored).words) == result
+
+  // No phrase is ever renumbered.
+  claim every key, number in old @numbers { @numbers.get(key) == number }
+
   (as_written, names_itself) = wording.read_in_job(message, job_name, ignored)
   phrase = @numbers.get_or_insert((stage, as_written.words), @witnesses.size)
   if phrase == @witnesses.size { @witnesses.push(:nobody) }

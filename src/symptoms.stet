@@ -52,7 +52,15 @@ pub fn group(
   }
 
   var phrases = Phrases<Stage>(), numbers = List<Size>()
-  for sighting in sightings {
+  for at, sighting in sightings {
+    invariant numbers.size == at and every i in 0..at {
+      Wording.with_names(sightings[i].message, ignored) returns _
+        and phrases.number_of(
+          sightings[i].stage,
+          Wording.with_names(sightings[i].message, ignored).words,
+        ) == numbers[i]
+    }
+
     numbers.push(phrases.add(sighting.stage, sighting.message, jobs[sighting.job].name, ignored))
   }
 
@@ -73,6 +81,14 @@ pub fn group(
     }
 
     invariant every key, known in by_phrase { is_in_stage(catalog.symptoms, known, key.0) }
+    invariant every i in 0..groups.size {
+      every member in groups[i] {
+        Wording.with_names(member.message, ignored) returns _
+          and phrases.number_of(member.stage, Wording.with_names(member.message, ignored).words)
+            is some(phrase)
+          and by_phrase.get((member.stage, phrase)) == i
+      }
+    }
 
     // "No route to db" may lose a word in the job db, so a phrase is classified only once.
     symptom = by_phrase.get_or_insert_by((sighting.stage, numbers[at]), () => {

@@ -25,6 +25,9 @@ pub fn Wording.with_names(message: Str, ignored: Patterns) -> Wording {
 
 // Returns what `with_names` does, and whether `Wording.of` would find the job's name to drop.
 pub fn read_in_job(message: Str, job_name: Str, ignored: Patterns) -> (Wording, Bool) {
+  claim Wording.with_names(message, ignored) returns _
+    and result.0.words == Wording.with_names(message, ignored).words
+
   text = plain_text(message, ignored)
   (words_in(text), without_name(text, unicode.lower(job_name)) != text)
 }
