@@ -217,7 +217,7 @@ fn gather_news(
   })
 }
 
-// What each fault was. Later results can join faults and renumber them, so one is found in the
+// What each fault was. Later results can join, part and renumber faults, so one is found in the
 // earlier report by its last failed run of those nights.
 fn earlier_statuses(findings: Report, earlier: Report, since: Date) -> List<Status?> {
   claim result.size == findings.faults.size

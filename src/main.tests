@@ -1342,3 +1342,33 @@ test "a job's name is kept inside a longer word in any alphabet that has case" w
 
   check_output("", rows, expected)
 }
+
+// The last row is all that shows that db and cache aren't noise in their own errors.
+const self_naming_rows: List<Text> = [
+  "2027-03-01,cache,failed,test,cannot connect to cache\n",
+  "2027-03-01,db,failed,test,cannot connect to db\n",
+  "2027-03-02,cache,passed,,\n",
+  "2027-03-03,web,failed,test,cannot connect to db\n",
+]
+
+test "a job's name counts in any order of the rows and files" with scenarios {
+  var rows = self_naming_rows
+  rows.swap(3, each(0..4))
+  cut = each(0, 2)
+  with_tool(() => {
+    write_file("one", header + rows[..cut].join(""))
+    write_file("two", header + rows[cut..].join(""))
+    expected = run_command("-s test", input: header + self_naming_rows.join(""))
+    expect expected.stdout.starts_with("2 faults in 4 runs of 3 jobs: 1 open, 1 fixed.\n")
+    expect run_command("-s test one two") == expected
+  })
+}
+
+test "a later run that parts a fault doesn't change what it was" with scenarios {
+  with_tool(() => {
+    text =
+      run_command("-s test --since 2027-03-02", input: header + self_naming_rows.join("")).stdout
+    expect text.starts_with("Since 2027-03-02: 1 to mend, 0 flaky, 1 cured, 0 left out.\n")
+    expect text.count("was probably fixed") == 2
+  })
+}

@@ -15,3 +15,9 @@ results = "night,job,status,stage,message\n" + "".join(
 command = [os.environ["PROGRAM"], "--stages", "test"]
 text = subprocess.check_output(command, input=results, text=True, timeout=45)
 assert text.startswith(f"{NIGHTS} faults "), text[:100]
+
+# A log with no spaces is cut into words, names and codes in one pass, however many it has.
+for piece in "a1あ", "/tmp/1あ", "\x1b]x", "\x1b]x\x07", "apiы":
+    results = f"night,job,status,stage,message\n2027-03-01,api,failed,test,{piece * 300_000}\n"
+    text = subprocess.check_output(command + ["--ignore", "a*x"], input=results.encode(), timeout=45)
+    assert text.startswith(b"1 fault "), text[:100]
