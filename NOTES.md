@@ -74,8 +74,8 @@ None.
 - A file in which two columns have the same name is invalid, even if they're extra ones.
 - Bytes that aren't UTF-8 are read as U+FFFD. A job's name with that character in it is invalid.
 - A briefing's "was" repeats what the report on that night would have said. If later results join two
-  faults, it gives the status of the later one, so a fault that's open can be marked "was fixed". Later
-  runs don't make a job's name count as a word in that report.
+  faults, it gives the status of the later one, so a fault that's open can be marked "was fixed".
+  Later runs don't make a job's name count as a word in that report.
 - The 30 nights of a flaky error are calendar dates, and don't depend on `--since`. A run with a
   mistyped year in the future moves them.
 - A job with no earlier run wasn't uncovered, so a fault whose first night has one never says

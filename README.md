@@ -69,9 +69,9 @@ Two errors are similar if they're in the same stage, and 80% of all their words 
 
 ## What counts as a word
 
-Numbers, hashes, dates, the name after /tmp/ and the job's own name don't count as words, so errors
-that differ only in a code such as 404 or 503 are grouped together. These rules can't always guess
-right, so each is given with its limits.
+Numbers, hashes, dates, terminal codes, the name after /tmp/ and usually the job's own name don't
+count as words, so errors that differ only in a code such as 404 or 503 are grouped together. These
+rules can't always guess right, so each is given with its limits.
 
 - **Text with no case.** Wherever a letter that has no case, as in Japanese or Chinese, touches a
   digit or a letter that has case, one word or name ends and another begins. Marks go with the
@@ -98,8 +98,8 @@ right, so each is given with its limits.
 - **Terminal codes** are dropped, when comparing and in the text, while the JSON keeps messages as
   written. A link or title code is dropped from ESC `]` to its closing BEL or ESC `\`. What lies
   between two codes, such as a link's label, stays.
-  - One that isn't closed before any other ESC, as in a message that was cut short, loses only its
-    ESC `]`, and the rest counts as words.
+  - One that isn't closed before any other ESC, because it was cut short or has another code inside
+    it, loses only its ESC `]`, and the rest counts as words.
 - **The name after /tmp/** is dropped whole, in any alphabet. It ends where a name ends for
   [`--ignore`](#naming-your-own-noise), so `/tmp/xkqzpを開けません` keeps its Japanese.
   - Text with no case is taken for part of the name if it follows the slash, other such text, `_`,
@@ -271,9 +271,11 @@ Proved of the briefing (the claims are on `Briefing.of`, and
 
 Only tested:
 
-- Which failed runs make up one fault: what counts as a word or a name, which names a pattern
-  matches, which group a new message joins, and where one fault of a group ends and its recurrence
-  begins.
+- Which failed runs make up one fault: what counts as a word or a name, when a job's own name
+  counts, which names a pattern matches, which group a new message joins, and where one fault of a
+  group ends and its recurrence begins.
+- That Japanese or Chinese text is never dropped with a number or a hash, and that no closed
+  terminal code or name after /tmp/ changes a message's words.
 - "Same error as", "in front of", the totals, the order of the faults and of their other lists, that
   those have no repeats, and that errors in the same stage are otherwise left out of the hidings.
   Every field of a report is compared with a slow model.
