@@ -3,16 +3,24 @@ import server/scenarios { CommandResult, run_command, start_command, write_file 
 import ./patterns { no_patterns }
 import ./retired { none_retired }
 
-const header = "night,job,status,stage,message\n"
+pub const header = "night,job,status,stage,message\n"
 const early = "{header}2027-03-01,api,failed,build,no space\n"
 const late = "{header}2027-03-02,api,failed,test,\"got 503, not 200\"\n2027-03-05,api,passed,,\n"
 
-fn with_tool(scene: fn()) {
+pub const example_results: Str = embed "../example/results.csv"
+const example_report: Str = embed "../example/report.txt"
+
+pub fn with_tool(scene: fn()) {
   scenarios.run(main, autostart: false, files: [("early", early), ("late", late)], scene)
 }
 
-const example_results: Str = embed "../example/results.csv"
-const example_report: Str = embed "../example/report.txt"
+// Gives the rows to the command under a header, and expects just that output.
+pub fn check_output(options: Str, rows: Str, expected: Str) {
+  with_tool(() => {
+    expect run_command("--stages fetch,build,boot,test {options}", input: "{header}{rows}\n")
+      == CommandResult { stdout: "{expected}\n" }
+  })
+}
 
 test "the example gives its report" with scenarios {
   with_tool(() => {
@@ -81,6 +89,11 @@ test "bad results exit with 1, and say where" with scenarios {
   })
 }
 
+test "the help gives the usage and describes the options" with scenarios {
+  part = each("usage", "--ignore PATTERNS", "--retired JOBS", "--since NIGHT")
+  with_tool(() => { expect run_command("--help").stdout.contains(part) })
+}
+
 test "a bad command line or a missing file exits with 2" with scenarios {
   with_tool(() => {
     expect run_command("-s build x")
@@ -88,8 +101,6 @@ test "a bad command line or a missing file exits with 2" with scenarios {
     for arguments in ["early", "-s build,build early", "-s build --similarity 0 early"] {
       expect run_command(arguments).exit_code == 2
     }
-
-    expect run_command("--help").stdout.contains("usage")
   })
 }
 
@@ -168,13 +179,6 @@ test "an error that names one of the jobs that it hit is still one fault" with s
   })
 }
 
-fn check_report(options: Str, rows: Str, expected: Str) {
-  with_tool(() => {
-    expect run_command("--stages boot,test {options}", input: "{header}{rows}\n")
-      == CommandResult { stdout: "{expected}\n" }
-  })
-}
-
 test "an outage with a random name in its error is one fault with --ignore" with scenarios {
   rows = """
     2027-03-01,api,passed,,
@@ -194,7 +198,7 @@ test "an outage with a random name in its error is one fault with --ignore" with
         last night     2027-03-03
     """
 
-  check_report("--ignore 'runner-*'", rows, expected)
+  check_output("--ignore 'runner-*'", rows, expected)
 }
 
 test "--ignore takes several patterns, each for a whole name in any case" with scenarios {
@@ -220,7 +224,7 @@ test "--ignore takes several patterns, each for a whole name in any case" with s
         awaiting       a run past test in db
     """
 
-  check_report("--ignore ' *_BUILD , cet,cest'", rows, expected)
+  check_output("--ignore ' *_BUILD , cet,cest'", rows, expected)
 }
 
 test "--ignore leaves /tmp/ to the built-in rule" with scenarios {
@@ -240,7 +244,7 @@ test "--ignore leaves /tmp/ to the built-in rule" with scenarios {
         awaiting       a run past test in api, db, web
     """
 
-  check_report("--ignore 'tmp*'", rows, expected)
+  check_output("--ignore 'tmp*'", rows, expected)
 }
 
 test "\"also worded\" leaves out messages that differ only in ignored names" with scenarios {
@@ -261,7 +265,7 @@ test "\"also worded\" leaves out messages that differ only in ignored names" wit
         awaiting       a run past test in api, db, web
     """
 
-  check_report("--ignore 'req-*'", rows, expected)
+  check_output("--ignore 'req-*'", rows, expected)
 }
 
 test "a message that's all ignored is like an empty one" with scenarios {
@@ -287,7 +291,7 @@ test "a message that's all ignored is like an empty one" with scenarios {
         awaiting       a run past test in web
     """
 
-  check_report("--ignore 'узел-*'", rows, expected)
+  check_output("--ignore 'узел-*'", rows, expected)
 }
 
 test "random names split a fault without --ignore" with scenarios {
@@ -314,7 +318,7 @@ test "random names split a fault without --ignore" with scenarios {
         awaiting       a run past test in db
     """
 
-  check_report("", rows, expected)
+  check_output("", rows, expected)
 }
 
 test "a bad pattern exits with 2, and names --ignore" with scenarios {
@@ -336,30 +340,11 @@ test "patterns count in any order and in any --ignore, and the JSON has messages
   })
 }
 
-test "the help describes --ignore" with scenarios {
-  with_tool(() => {
-    expect run_command("--help").stdout.contains("--ignore PATTERNS")
-  })
-}
-
-fn check_output(options: Str, rows: Str, expected: Str) {
-  with_tool(() => {
-    expect run_command("--stages fetch,build,boot,test {options}", input: "{header}{rows}\n")
-      == CommandResult { stdout: "{expected}\n" }
-  })
-}
-
 test "a night that isn't a date exits with 2, and names --since" with scenarios {
   night = each("2027-02-30", "", "yesterday", "2027-3-5", "2027-03-05T06:00:00Z", "-1")
   with_tool(() => {
     ran = run_command("--stages test --since '{night}'", input: "{header}2027-03-01,a,passed,,\n")
     expect ran.exit_code == 2 and ran.stdout == "" and ran.stderr.contains("--since")
-  })
-}
-
-test "the help describes --since" with scenarios {
-  with_tool(() => {
-    expect run_command("--help").stdout.contains("--since NIGHT")
   })
 }
 
@@ -591,30 +576,6 @@ test "a briefing applies --ignore, and cuts a long list of faults short" with sc
 }
 
 test "the example gives its briefing" with scenarios {
-  rows = """
-    2027-03-01,api,passed,,
-    2027-03-01,legacy,failed,fetch,mirror timed out after 60s
-    2027-03-01,web,passed,,
-    2027-03-02,api,failed,test,test_checkout: got HTTP 503 after 212 ms
-    2027-03-02,legacy,skipped,,
-    2027-03-02,web,passed,,
-    2027-03-03,api,failed,boot,kernel panic at 0x7f31a0
-    2027-03-03,legacy,failed,boot,kernel panic at 0x7e0d10
-    2027-03-03,web,failed,boot,kernel panic at 0x80e2b8
-    2027-03-04,api,failed,boot,kernel panic at 0x7f9c44
-    2027-03-04,legacy,failed,boot,kernel panic at 0x7e55f0
-    2027-03-04,web,blocked,,
-    2027-03-05,api,failed,test,test_checkout: got HTTP 503 after 187 ms
-    2027-03-05,legacy,skipped,,
-    2027-03-05,web,failed,test,leak of 4096 bytes in image_cache
-    2027-03-06,api,skipped,,
-    2027-03-06,legacy,skipped,,
-    2027-03-06,web,failed,test,leak of 8192 bytes in image_cache
-    2027-03-07,api,passed,,
-    2027-03-07,legacy,skipped,,
-    2027-03-07,web,failed,fetch,mirror timed out after 30s
-    """
-
   expected = """
     Since 2027-03-04: 2 to mend, 0 flaky, 2 cured, 1 left out.
 
@@ -639,7 +600,7 @@ test "the example gives its briefing" with scenarios {
         news           was open; stops 1 job
     """
 
-  check_output("--since 2027-03-04", rows, expected)
+  check_output("--since 2027-03-04", example_results.trim_prefix(header), expected)
 }
 
 test "the faults that stop most jobs come first, and say what uncovered them" with scenarios {
@@ -757,12 +718,6 @@ test "the briefing's JSON cuts no message or list short" with scenarios {
     expect text.contains(`"flaky":[{"stage":"test","message":"` + long + `",` + flaky)
     expect text.contains(`"uncovered_from":["F5","F6","F7","F8"],"stops":["p","q","r","s"],`)
     expect text.contains(`"holds_up":["F5","F6","F7","F8"]`)
-  })
-}
-
-test "the help describes --retired" with scenarios {
-  with_tool(() => {
-    expect run_command("--help").stdout.contains("--retired JOBS")
   })
 }
 
