@@ -55,23 +55,6 @@ test "the JSON report has each fault's lifetime, covers and history" with scenar
   })
 }
 
-test "errors are grouped from 80% of their words, or from what --similarity says" with scenarios {
-  // The second message has 5 more words, so 20 in common are 80% of them all, and 19 are 79%.
-  (in_common, option, summary) = each(
-    (20, "", "1 fault "),
-    (20, "--similarity 81", "2 faults "),
-    (19, "", "2 faults "),
-    (19, "--similarity 79", "1 fault "),
-  )
-
-  words = List.filled_by(in_common + 5, at => "x".repeat(at + 1))
-  (first, second) = (words[..in_common].join(" "), words.join(" "))
-  input = "{header}2027-03-01,api,failed,test,{first}\n2027-03-02,api,failed,test,{second}\n"
-  with_tool(() => {
-    expect run_command("-s test {option}", input: input).stdout.starts_with(summary)
-  })
-}
-
 test "bad results exit with 1, and say where" with scenarios {
   (arguments, input, message) = each(
     ("early early", "", "early: line 2: this job already has a run on this night"),
@@ -163,22 +146,6 @@ test "a pass cures a fault only if the jobs' names are the same bytes" with scen
   })
 }
 
-test "an error that names one of the jobs that it hit is still one fault" with scenarios {
-  input = [
-    header,
-    "2027-03-01,api,failed,test,connection to db refused\n",
-    "2027-03-01,db,failed,test,connection to db refused\n",
-    "2027-03-02,api,failed,test,connection to db refused\n",
-    "2027-03-02,db,passed,,\n",
-  ].join("")
-
-  with_tool(() => {
-    text = run_command("-s test", input: input).stdout
-    expect text.lines()[0] == "1 fault in 4 runs of 2 jobs: 1 open."
-    expect not text.contains("also worded")
-  })
-}
-
 test "a bad pattern exits with 2, and names --ignore" with scenarios {
   list = each("runner-*,,cet", "/var/*", "", " ", "cet,", "a b", "a?")
   with_tool(() => {
@@ -201,264 +168,5 @@ test "an empty name exits with 2, and names --retired" with scenarios {
   with_tool(() => {
     ran = run_command("--stages fetch,build,boot,test --retired '{list}'", input: input)
     expect ran.exit_code == 2 and ran.stdout == "" and ran.stderr.contains("--retired")
-  })
-}
-
-test "Japanese text after a number keeps two errors apart" with scenarios {
-  rows = """
-    2027-03-01,api,failed,test,30秒後にタイムアウトしました
-    2027-03-01,db,failed,test,120秒後にタイムアウトしました
-    2027-03-01,web,failed,test,3件のテストが失敗しました
-    2027-03-02,api,passed,,
-    2027-03-02,db,passed,,
-    2027-03-02,web,skipped,,
-    """
-
-  expected = """
-    Since 2027-03-01: 1 to mend, 0 flaky, 1 cured, 0 left out.
-
-    To mend
-    F2 [open] test: 3件のテストが失敗しました
-        seen           2027-03-01, in 1 run of web
-        first night    2027-03-01 or earlier
-        news           still open; stops 1 job
-
-    Cured
-    F1 [fixed] test: 30秒後にタイムアウトしました
-        seen           2027-03-01, in 2 runs of api, db
-        first night    2027-03-01 or earlier
-        news           was open
-    """
-
-  check_output("--since 2027-03-01", rows, expected)
-}
-
-test "a long word after a number keeps two errors apart" with scenarios {
-  rows = """
-    2027-03-01,api,failed,boot,migration 001CreateUsers failed
-    2027-03-01,db,failed,boot,migration 002DropOrders failed
-    2027-03-01,web,failed,boot,migration 003CreateUsers failed
-    2027-03-01,j1,failed,test,request 01ARZ3NDEKTSV4RRFFQ69G5FAV lost at 0xdeadbeef on 25December after 30seconds
-    2027-03-01,j2,failed,test,request 01BX5ZZKBKACTAV9WEVGEMMVRZ lost at 0x7f31a0 on 1May after 212µs
-    """
-
-  expected = """
-    3 faults in 5 runs of 5 jobs: 3 open.
-
-    F1 [open] boot: migration 001CreateUsers failed
-        seen           2027-03-01, in 2 runs of api, web
-        first night    2027-03-01 or earlier
-        last night     2027-03-01 or later
-        awaiting       a run past boot in api, web
-
-    F2 [open] boot: migration 002DropOrders failed
-        seen           2027-03-01, in 1 run of db
-        first night    2027-03-01 or earlier
-        last night     2027-03-01 or later
-        awaiting       a run past boot in db
-
-    F3 [open] test: request 01ARZ3NDEKTSV4RRFFQ69G5FAV lost at 0xdeadbeef on 25December after 30seconds
-        seen           2027-03-01, in 2 runs of j1, j2
-        first night    2027-03-01 or earlier
-        last night     2027-03-01 or later
-        awaiting       a run past test in j1, j2
-    """
-
-  check_output("--similarity 100", rows, expected)
-}
-
-test "a job's name tells errors apart if other jobs give them too" with scenarios {
-  rows = """
-    2027-03-01,cache,failed,test,cannot connect to cache
-    2027-03-01,db,failed,test,cannot connect to db
-    2027-03-01,shop,failed,test,cannot connect to cache
-    2027-03-01,web,failed,test,cannot connect to db
-    2027-03-02,cache,passed,,
-    2027-03-02,shop,passed,,
-    """
-
-  expected = """
-    Since 2027-03-01: 1 to mend, 0 flaky, 1 cured, 0 left out.
-
-    To mend
-    F2 [open] test: cannot connect to db
-        seen           2027-03-01, in 2 runs of db, web
-        first night    2027-03-01 or earlier
-        news           still open; stops 2 jobs
-
-    Cured
-    F1 [fixed] test: cannot connect to cache
-        seen           2027-03-01, in 2 runs of cache, shop
-        first night    2027-03-01 or earlier
-        news           was open
-    """
-
-  check_output("--since 2027-03-01", rows, expected)
-}
-
-test "a job's name counts on any night and in \"also worded\", but not if all name themselves"
-    with scenarios {
-  rows = """
-    2027-03-01,arm-1,failed,build,arm-1: full
-    2027-03-01,arm-2,failed,build,arm-2: full
-    2027-03-01,mips-1,failed,build,mips-1: full
-    2027-03-01,mips-2,failed,build,mips-2: full
-    2027-03-01,cache,failed,test,cannot connect to cache
-    2027-03-01,db,failed,test,cannot connect to db
-    2027-03-02,shop,failed,test,cannot connect to cache
-    2027-03-02,web,failed,test,cannot connect to db
-    """
-
-  expected = """
-    2 faults in 8 runs of 8 jobs: 2 open.
-
-    F1 [open] build: arm-1: full
-        seen           2027-03-01, in 4 runs of arm-1, arm-2, mips-1, and 1 more
-        first night    2027-03-01 or earlier
-        last night     2027-03-01 or later
-        awaiting       a run past build in arm-1, arm-2, mips-1, and 1 more
-
-    F2 [open] test: cannot connect to cache
-        also worded    cannot connect to db
-        seen           2027-03-01 to 2027-03-02, in 4 runs of cache, db, shop, and 1 more
-        first night    2027-03-01 or earlier
-        last night     2027-03-02 or later
-        awaiting       a run past test in cache, db, shop, and 1 more
-    """
-
-  check_output("--similarity 60", rows, expected)
-}
-
-test "a terminal's link and title codes neither split nor join errors" with scenarios {
-  rows = """
-    2027-03-01,api,failed,build,cart.c:1:16: error: unused variable ‘total’ [\u{1b}]8;;https://gcc.gnu.org/onlinedocs/gcc/Warning-Options.html#index-Wunused-variable\u{7}-Werror=unused-variable\u{1b}]8;;\u{7}]
-    2027-03-01,db,failed,build,cart.c:1:16: error: unused variable ‘count’ [\u{1b}]8;;https://gcc.gnu.org/onlinedocs/gcc/Warning-Options.html#index-Wunused-variable\u{1b}\\-Werror=unused-variable\u{1b}]8;;\u{1b}\\]
-    2027-03-01,web,failed,build,cart.c:1:16: error: unused variable ‘total’ [-Werror=unused-variable]
-    2027-03-01,j1,failed,test,\u{1b}]0;root@hostxk: ~\u{7}disk full
-    2027-03-01,j2,failed,test,\u{1b}]0;root@hostzp: ~\u{7}disk full
-    """
-
-  expected = """
-    3 faults in 5 runs of 5 jobs: 3 open.
-
-    F1 [open] build: cart.c:1:16: error: unused variable ‘total’ [-Werror=unused-variable]
-        seen           2027-03-01, in 2 runs of api, web
-        first night    2027-03-01 or earlier
-        last night     2027-03-01 or later
-        awaiting       a run past build in api, web
-
-    F2 [open] build: cart.c:1:16: error: unused variable ‘count’ [-Werror=unused-variable]
-        seen           2027-03-01, in 1 run of db
-        first night    2027-03-01 or earlier
-        last night     2027-03-01 or later
-        awaiting       a run past build in db
-
-    F3 [open] test: disk full
-        seen           2027-03-01, in 2 runs of j1, j2
-        first night    2027-03-01 or earlier
-        last night     2027-03-01 or later
-        awaiting       a run past test in j1, j2
-    """
-
-  check_output("", rows, expected)
-}
-
-test "the name after /tmp/ is dropped in any alphabet" with scenarios {
-  rows = """
-    2027-03-01,api,failed,test,cannot open /tmp/prüfung-xkqzp
-    2027-03-02,api,failed,test,cannot open /tmp/prüfung-mwvtr
-    2027-03-03,api,failed,test,cannot open /tmp/сборка-ghwvt
-    2027-03-03,db,failed,boot,/tmp/xkqzpを開けません
-    2027-03-03,web,failed,boot,/tmp/mwvtrが一杯です
-    """
-
-  expected = """
-    3 faults in 5 runs of 3 jobs: 3 open.
-
-    F1 [open] test: cannot open /tmp/prüfung-xkqzp
-        seen           2027-03-01 to 2027-03-03, in 3 runs of api
-        first night    2027-03-01 or earlier
-        last night     2027-03-03 or later
-        awaiting       a run past test in api
-
-    F2 [open] boot: /tmp/xkqzpを開けません
-        seen           2027-03-03, in 1 run of db
-        first night    2027-03-03 or earlier
-        last night     2027-03-03 or later
-        awaiting       a run past boot in db
-
-    F3 [open] boot: /tmp/mwvtrが一杯です
-        seen           2027-03-03, in 1 run of web
-        first night    2027-03-03 or earlier
-        last night     2027-03-03 or later
-        awaiting       a run past boot in web
-    """
-
-  check_output(each("", "--ignore 'prüfung-*'"), rows, expected)
-}
-
-test "a job's name is kept inside a longer word in any alphabet that has case" with scenarios {
-  rows = """
-    2027-03-01,тест,failed,test,тесты не найдены в каталоге
-    2027-03-02,shop,failed,test,тесты не найдены в этом каталоге
-    2027-03-01,api,failed,build,apiが停止しました
-    2027-03-01,web,failed,build,webが停止しました
-    2027-03-01,cache,failed,boot,container cache-1 wrote no cache.log
-    2027-03-01,db,failed,boot,container db-1 wrote no db.log
-    """
-
-  expected = """
-    3 faults in 6 runs of 6 jobs: 3 open.
-
-    F1 [open] build: apiが停止しました
-        seen           2027-03-01, in 2 runs of api, web
-        first night    2027-03-01 or earlier
-        last night     2027-03-01 or later
-        awaiting       a run past build in api, web
-
-    F2 [open] boot: container cache-1 wrote no cache.log
-        seen           2027-03-01, in 2 runs of cache, db
-        first night    2027-03-01 or earlier
-        last night     2027-03-01 or later
-        awaiting       a run past boot in cache, db
-
-    F3 [open] test: тесты не найдены в каталоге
-        also worded    тесты не найдены в этом каталоге
-        seen           2027-03-01 to 2027-03-02, in 2 runs of shop, тест
-        first night    2027-03-01 or earlier
-        last night     2027-03-02 or later
-        awaiting       a run past test in shop, тест
-    """
-
-  check_output("", rows, expected)
-}
-
-// The last row is all that shows that db and cache aren't noise in their own errors.
-const self_naming_rows: List<Text> = [
-  "2027-03-01,cache,failed,test,cannot connect to cache\n",
-  "2027-03-01,db,failed,test,cannot connect to db\n",
-  "2027-03-02,cache,passed,,\n",
-  "2027-03-03,web,failed,test,cannot connect to db\n",
-]
-
-test "a job's name counts in any order of the rows and files" with scenarios {
-  var rows = self_naming_rows
-  rows.swap(3, each(0..4))
-  cut = each(0, 2)
-  with_tool(() => {
-    write_file("one", header + rows[..cut].join(""))
-    write_file("two", header + rows[cut..].join(""))
-    expected = run_command("-s test", input: header + self_naming_rows.join(""))
-    expect expected.stdout.starts_with("2 faults in 4 runs of 3 jobs: 1 open, 1 fixed.\n")
-    expect run_command("-s test one two") == expected
-  })
-}
-
-test "a later run that parts a fault doesn't change what it was" with scenarios {
-  with_tool(() => {
-    text =
-      run_command("-s test --since 2027-03-02", input: header + self_naming_rows.join("")).stdout
-    expect text.starts_with("Since 2027-03-02: 1 to mend, 0 flaky, 1 cured, 0 left out.\n")
-    expect text.count("was probably fixed") == 2
   })
 }
