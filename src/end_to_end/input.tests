@@ -1,0 +1,76 @@
+// Runs the command on results that are invalid, damaged or not in UTF-8.
+import server/scenarios { CommandResult, run_command, write_file }
+import /src/main { header, late, with_tool }
+import /src/patterns { no_patterns }
+import /src/report { Report }
+import /src/results { Results }
+import /src/retired { none_retired }
+import /src/stages { Stages }
+
+// The first job fails, and the second passes on the next night.
+fn run_on_two_names(failing: [u8], passing: [u8]) -> CommandResult {
+  write_file("names", concat([
+    "{header}2027-03-01,",
+    failing,
+    ",failed,test,oops\n2027-03-02,",
+    passing,
+    ",passed,,\n",
+  ]))
+  run_command("-s test names")
+}
+
+table Letter   | bytes: [u8] {
+  ascii        | ['e']
+  utf8         | [0xc3, 0xa9]
+  latin1_acute | [0xe9]
+  latin1_grave | [0xe8]
+  already_lost | [0xef, 0xbf, 0xbd]
+}
+
+test "bad results exit with 1, and say where" with scenarios {
+  (arguments, input, message) = each(
+    ("early early", "", "early: line 2: this job already has a run on this night"),
+    ("", "", "stdin: the first row must name the columns night, job, status, stage and message"),
+    (
+      "",
+      "night,job,status,stage,message\n2027-03-01,api\n",
+      "stdin: a row has a different number of cells than the header, on line 2",
+    ),
+  )
+
+  with_tool(() => {
+    expect run_command("-s build {arguments}", input: input)
+      == CommandResult { exit_code: 1, stderr: "faults: {message}\n" }
+  })
+}
+
+test "damaged results are refused or reported, with no panic" (position: u16, new_byte: u8?) {
+  var input = copy late.bytes
+  index = Int(position) % input.size
+  if new_byte is some(byte) { input[index] = byte } else { input.truncate(index) }
+
+  stages = Stages.parse("build,test")
+  var results = Results()
+  results.add_csv(input.utf8_lossy(), stages) catch _ { return }
+  expect Report.of(results.into_jobs(), stages, 80, no_patterns, none_retired).faults.size <= 1
+}
+
+test "a job's name that isn't UTF-8 is refused" with scenarios {
+  with_tool(() => {
+    // These are two Russian words in Windows-1251.
+    expect run_on_two_names([0xf2, 0xe5, 0xf1, 0xf2], [0xf1, 0xe5, 0xf2, 0xfc]) == CommandResult {
+      exit_code: 1,
+      stderr: "faults: names: line 2: the job's name is garbled, or isn't UTF-8\n",
+    }
+  })
+}
+
+test "a pass cures a fault only if the jobs' names are the same bytes" with scenarios {
+  (failing, passing) = (each(Letter.all), each(Letter.all))
+  with_tool(() => {
+    ran = run_on_two_names(concat(["caf", failing.bytes]), concat(["caf", passing.bytes]))
+    are_readable = failing is :ascii | :utf8 and passing is :ascii | :utf8
+    expect ran.exit_code == if are_readable { 0 } else { 1 }
+    expect ran.stdout.contains("[fixed]") == (are_readable and failing == passing)
+  })
+}
