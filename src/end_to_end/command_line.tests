@@ -17,6 +17,14 @@ test "a bad command line or a missing file exits with 2" with scenarios {
   })
 }
 
+test "a stage that's named twice exits with 2, and says so" with scenarios {
+  with_tool(() => {
+    ran = run_command("--stages 'build,test, build'", input: header)
+    expect ran.exit_code == 2 and ran.stdout == ""
+    expect ran.stderr.contains("--stages names a stage twice")
+  })
+}
+
 test "a bad pattern exits with 2, and names --ignore" with scenarios {
   list = each("runner-*,,cet", "/var/*", "", " ", "cet,", "a b", "a?")
   with_tool(() => {

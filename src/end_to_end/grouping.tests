@@ -149,3 +149,37 @@ test "the name after /tmp/ is dropped in any alphabet" with scenarios {
 
   check_output(each("", "--ignore 'prüfung-*'"), rows, expected)
 }
+
+test "a code that isn't closed counts as words, and dots around a name don't keep it"
+    with scenarios {
+  rows = """
+    2027-03-01,a,failed,build,\u{1b}]0;hostxk disk full
+    2027-03-01,b,failed,build,\u{1b}]0;hostzp disk full
+    2027-03-01,c,failed,test,no /tmp/.xkqzp./out at ..CET..
+    2027-03-01,d,failed,test,no /tmp/mwvtr/out at
+    """
+
+  expected = """
+    3 faults in 4 runs of 4 jobs: 3 open.
+
+    F1 [open] build: 0;hostxk disk full
+        seen           2027-03-01, in 1 run of a
+        first night    2027-03-01 or earlier
+        last night     2027-03-01 or later
+        awaiting       a run past build in a
+
+    F2 [open] build: 0;hostzp disk full
+        seen           2027-03-01, in 1 run of b
+        first night    2027-03-01 or earlier
+        last night     2027-03-01 or later
+        awaiting       a run past build in b
+
+    F3 [open] test: no /tmp/.xkqzp./out at ..CET..
+        seen           2027-03-01, in 2 runs of c, d
+        first night    2027-03-01 or earlier
+        last night     2027-03-01 or later
+        awaiting       a run past test in c, d
+    """
+
+  check_output("--ignore cet", rows, expected)
+}

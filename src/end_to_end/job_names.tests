@@ -124,6 +124,34 @@ test "a job's name counts on any night and in \"also worded\", but not if all na
   check_output("--similarity 60", rows, expected)
 }
 
+test "a job's name counts in \"also worded\" because of another fault's run" with scenarios {
+  rows = """
+    2027-03-01,api,failed,fetch,could not download the package index from mirror
+    2027-03-02,api,failed,fetch,could not download the package index from mirror api
+    2027-03-03,api,passed,,
+    2027-03-05,web,failed,fetch,could not download the package index from mirror api
+    """
+
+  expected = """
+    2 faults in 4 runs of 2 jobs: 1 open, 1 fixed.
+
+    F1 [fixed] fetch: could not download the package index from mirror
+        also worded    could not download the package index from mirror api
+        seen           2027-03-01 to 2027-03-02, in 2 runs of api
+        first night    2027-03-01 or earlier
+        last night     2027-03-02
+
+    F2 [open] fetch: could not download the package index from mirror api
+        same error as  F1
+        seen           2027-03-05, in 1 run of web
+        first night    2027-03-05 or earlier
+        last night     2027-03-05 or later
+        awaiting       a run past fetch in web
+    """
+
+  check_output("", rows, expected)
+}
+
 test "a job's name counts in any order of the rows and files" with scenarios {
   var rows = self_naming_rows
   rows.swap(3, each(0..4))
@@ -138,10 +166,21 @@ test "a job's name counts in any order of the rows and files" with scenarios {
 }
 
 test "a later run that parts a fault doesn't change what it was" with scenarios {
-  with_tool(() => {
-    text =
-      run_command("-s test --since 2027-03-02", input: header + self_naming_rows.join("")).stdout
-    expect text.starts_with("Since 2027-03-02: 1 to mend, 0 flaky, 1 cured, 0 left out.\n")
-    expect text.count("was probably fixed") == 2
-  })
+  expected = """
+    Since 2027-03-02: 1 to mend, 0 flaky, 1 cured, 0 left out.
+
+    To mend
+    F2 [open] test: cannot connect to db
+        seen           2027-03-01, 2027-03-03, in 2 runs of db, web
+        first night    2027-03-01 or earlier
+        news           was probably fixed; stops 2 jobs
+
+    Cured
+    F1 [fixed] test: cannot connect to cache
+        seen           2027-03-01, in 1 run of cache
+        first night    2027-03-01 or earlier
+        news           was probably fixed
+    """
+
+  check_output("--since 2027-03-02", self_naming_rows.join(""), expected)
 }

@@ -1,6 +1,6 @@
 // Runs the command for its report, in text and in JSON.
 import server/scenarios { CommandResult, run_command, start_command }
-import /src/main { example_results, with_tool }
+import /src/main { check_output, example_results, with_tool }
 
 const example_report: Str = embed "../../example/report.txt"
 
@@ -9,6 +9,46 @@ test "the example gives its report" with scenarios {
     expect run_command("--stages fetch,build,boot,test", input: example_results)
       == CommandResult { stdout: example_report }
   })
+}
+
+test "long messages, and long lists of wordings and nights, are cut short" with scenarios {
+  rows = """
+    2027-03-01,api,failed,fetch,could not download the package index from mirror oslo
+    2027-03-03,api,failed,fetch,could not download the package index from mirror lima
+    2027-03-05,api,failed,fetch,could not download the package index from mirror rome
+    2027-03-07,api,failed,fetch,could not download the package index from mirror kyiv
+    2027-03-09,api,failed,fetch,could not download the package index from mirror bern
+    2027-03-01,db,failed,build,{"too long ".repeat(30)}
+    2027-03-01,web,failed,boot,
+    """
+
+  expected = """
+    3 faults in 7 runs of 3 jobs: 3 open.
+
+    F1 [open] fetch: could not download the package index from mirror oslo
+        also worded    could not download the package index from mirror lima
+        also worded    could not download the package index from mirror rome
+        also worded    could not download the package index from mirror kyiv
+        also worded    and 1 more
+        seen           5 nights from 2027-03-01 to 2027-03-09, in 5 runs of api
+        first night    2027-03-01 or earlier
+        last night     2027-03-09 or later
+        awaiting       a run past fetch in api
+
+    F2 [open] build: {"too long ".repeat(22)}to...
+        seen           2027-03-01, in 1 run of db
+        first night    2027-03-01 or earlier
+        last night     2027-03-01 or later
+        awaiting       a run past build in db
+
+    F3 [open] boot: (no message)
+        seen           2027-03-01, in 1 run of web
+        first night    2027-03-01 or earlier
+        last night     2027-03-01 or later
+        awaiting       a run past boot in web
+    """
+
+  check_output("", rows, expected)
 }
 
 test "the JSON report has each fault's lifetime, covers and history" with scenarios {

@@ -264,6 +264,38 @@ test "a briefing lists a closed fault neither to mend nor as cured" with scenari
   check_output("--retired legacy --since 2027-03-01", retirement_rows, expected)
 }
 
+test "--retired, --ignore and --similarity all apply to one briefing" with scenarios {
+  rows = """
+    2027-03-01,api,failed,test,search is empty
+    2027-03-01,legacy,failed,boot,pod runner-xkqzp was evicted
+    2027-03-01,web,failed,boot,pod runner-ghwvt was evicted again today
+    2027-03-02,api,passed,,
+    2027-03-02,web,passed,,
+    """
+
+  expected = """
+    Since 2027-03-01: 0 to mend, 0 flaky, 1 cured, 1 closed, 0 left out.
+
+    Cured
+    F2 [fixed] test: search is empty
+        seen           2027-03-01, in 1 run of api
+        first night    2027-03-01 or earlier
+        news           was open
+
+    Closed
+    F1 [closed] boot: pod runner-xkqzp was evicted
+        seen           2027-03-01, in 2 runs of legacy, web
+        first night    2027-03-01 or earlier
+        news           was open
+    """
+
+  check_output(
+    "--since 2027-03-01 --retired legacy --ignore 'runner-*' --similarity 60",
+    rows,
+    expected,
+  )
+}
+
 test "in the JSON, a retired job is neither awaited nor stopped" with scenarios {
   rows = """
     2027-03-01,legacy,passed,,
