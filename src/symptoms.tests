@@ -1,15 +1,32 @@
 import random
+import ./jobs { Run }
 import ./patterns { no_patterns }
 
-// Groups errors that one job gave on successive nights, and returns each group's nights.
-fn grouped(errors: [(Stage, Text)], similarity: Similarity = 80) -> List<List<Int>> {
-  sightings = List.filled_by(errors.size, night => {
-    (stage, message) = errors[night]
-    Sighting { job: 0, night, stage, message, clear_before: none, clear_after: none }
-  })
+data JobError { job: Text, stage: Stage = 0, message: Text }
 
-  group(sightings, [Job("api")], similarity, no_patterns)
+// Groups errors that were given on successive nights, and returns each group's nights.
+fn grouped_in_jobs(
+  errors: [JobError],
+  similarity: Similarity,
+  ignored: Patterns = no_patterns,
+) -> List<List<Int>> {
+  var by_name = Map<Text, Job>()
+  for night, error in errors {
+    edit job = by_name.get_or_insert(error.job, Job(error.job))
+    _ = job.add(Run { night, outcome: :failed(error.stage, error.message) })
+  }
+
+  jobs = by_name.values()
+  group(sightings.find_all(jobs), jobs, similarity, ignored)
     .map(each => each.map(sighting => Int(sighting.night)))
+}
+
+// The same, when one job gave them all.
+fn grouped(errors: [(Stage, Text)], similarity: Similarity = 80) -> List<List<Int>> {
+  grouped_in_jobs(
+    errors.map(((stage, message)) => JobError { job: "api", stage, message }),
+    similarity,
+  )
 }
 
 test "messages that differ only in noise are one symptom, within a stage" {
@@ -36,17 +53,8 @@ test "messages with no words are alike, and unlike any other" {
 }
 
 test "messages that differ only in their own jobs' names are one symptom" {
-  jobs = [Job("api"), Job("web")]
-  sightings = List.filled_by(2, job => Sighting {
-    job,
-    night: 0,
-    stage: 0,
-    message: "{jobs[job].name} crashed",
-    clear_before: none,
-    clear_after: none,
-  })
-
-  expect group(sightings, jobs, 100, no_patterns).size == 1
+  errors = ["api", "web"].map(job => JobError { job, message: "{job} crashed" })
+  expect grouped_in_jobs(errors, 100).size == 1
 }
 
 type Word = disk | full | link | lost | slow | stuck
@@ -109,24 +117,16 @@ test "errors that differ only in ignored names are one symptom, in any jobs" (
   failures: List<Failure>,
   similarity: Similarity,
 ) {
-  jobs = Word.all.map(word => Job(word.name))
-  sightings = List.filled_by(failures.size, night => {
-    failure = failures[night]
+  errors = failures.map(failure => {
     pod = failure.pod.map(word => word.name).join("-")
-    Sighting {
-      job: Int(failure.job),
-      night,
-      stage: 0,
-      message: "pod-{pod}: {failure.words.map(word => word.name).join(" ")}",
-      clear_before: none,
-      clear_after: none,
-    }
+    words = failure.words.map(word => word.name).join(" ")
+    JobError { job: failure.job.name, message: "pod-{pod}: {words}" }
   })
 
   var symptom_by_words = Map<List<Word>, Int>()
-  for symptom, members in group(sightings, jobs, similarity, Patterns.parse(["pod-*"])) {
-    for member in members {
-      expect symptom_by_words.get_or_insert(failures[member.night].words, symptom) == symptom
+  for symptom, nights in grouped_in_jobs(errors, similarity, Patterns.parse(["pod-*"])) {
+    for night in nights {
+      expect symptom_by_words.get_or_insert(failures[night].words, symptom) == symptom
     }
   }
 }
@@ -155,27 +155,15 @@ fn Complaint.as_compared(self, all: [Complaint]) -> Sample {
   Sample { is_late: @is_late, words: kept.map(mention => mention.word) }
 }
 
-// Makes one complaint on each night, and returns each group's nights.
-fn grouped_complaints(complaints: [Complaint], similarity: Similarity) -> List<List<Int>> {
-  sightings = List.filled_by(complaints.size, night => {
-    complaint = complaints[night]
-    words =
-      complaint.mentions.map(each => "{each.word.name}{if each.is_numbered { "1" } else { "" }}")
-    Sighting {
-      job: Int(complaint.job),
-      night,
-      stage: if complaint.is_late { 1 } else { 0 },
-      message: words.join(" "),
-      clear_before: none,
-      clear_after: none,
-    }
-  })
-
-  group(sightings, Word.all.map(word => Job(word.name)), similarity, no_patterns)
-    .map(each => each.map(sighting => Int(sighting.night)))
+fn Complaint.error(self) -> JobError {
+  words = @mentions.map(each => "{each.word.name}{if each.is_numbered { "1" } else { "" }}")
+  JobError { job: @job.name, stage: if @is_late { 1 } else { 0 }, message: words.join(" ") }
 }
 
-fn check_complaints(complaints: [Complaint], similarity: Similarity) {
+test "a job's name counts just where a plain model says so" (
+  complaints: List<Complaint>,
+  similarity: Similarity,
+) {
   compared = complaints.map(complaint => complaint.as_compared(complaints))
   var expected = List<List<Int>>()
   for night, complaint in complaints {
@@ -188,14 +176,7 @@ fn check_complaints(complaints: [Complaint], similarity: Similarity) {
     if (same else similar) is some(at) { expected[at].push(night) } else { expected.push([night]) }
   }
 
-  expect grouped_complaints(complaints, similarity) == expected
-}
-
-test "a job's name counts just where a plain model says so" (
-  complaints: List<Complaint>,
-  similarity: Similarity,
-) {
-  check_complaints(complaints, similarity)
+  expect grouped_in_jobs(complaints.map(each => each.error()), similarity) == expected
 }
 
 test "no job's name joins different errors that another job gives too" (
@@ -204,7 +185,7 @@ test "no job's name joins different errors that another job gives too" (
   // The last job gives every error too, unless it's named there.
   echoes = complaints.map(each => Complaint { ..each, job: :stuck })
   all = complaints + echoes.filter(echo => not echo.names_itself())
-  for nights in grouped_complaints(all, 100) {
+  for nights in grouped_in_jobs(all.map(each => each.error()), 100) {
     shared = nights.map(night => all[night]).filter(each => {
       each.job != :stuck and not each.as_written().words.has(:stuck)
     })
