@@ -252,11 +252,9 @@ Proved of the report (the claims are on `Report.of`, and
 
 Proved of the grouping, which sorts errors into groups before each group is divided into faults:
 
-- The same message in the same stage is always in one group, whichever jobs gave it and whatever the
-  similarity.
-- So are two messages in one stage that have the same words left, once the ignored names and the
-  other noise are gone. Here the job's name counts as a word. That the right things are dropped is
-  only tested.
+- Two messages in one stage are always in one group if they have the same words left once the
+  ignored names and the other noise are gone, whichever jobs gave them and whatever the similarity.
+  Here the job's name counts as a word. That the right things are dropped is only tested.
 - When two messages' words are compared, the percentage is applied exactly.
 - The order of the patterns can't change whether a name matches.
 

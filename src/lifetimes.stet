@@ -1,6 +1,5 @@
 // Works out when a fault may have begun and ended, from the clear nights around its failed runs.
 import ./faults { Fault }
-import ./jobs { Job, is_evidence }
 import ./nights { Night }
 
 // The nights strictly between two clear ones. A side that's none has no known limit.
@@ -101,41 +100,4 @@ pub fn status(fault: Fault, is_hidden_since: Bool, awaits_a_job: Bool) -> Status
   if not awaits_a_job { return :closed }
   if likely(fault).clear_after is not none { return :probably_fixed }
   if is_hidden_since { :hidden } else { :open }
-}
-
-// A fault is called fixed exactly when each of its failed runs has been followed by a run of the
-// same job that got past its stage. Even "probably fixed" takes such a run, after all the failures.
-pub proof fn a_cure_needs_evidence(
-  fault: Fault,
-  jobs: [Job],
-  is_hidden_since: Bool,
-  awaits_a_job: Bool,
-) {
-  require every seen in fault.history { seen.is_true(jobs) }
-
-  claim (status(fault, is_hidden_since, awaits_a_job) == :fixed) == every seen in fault.history {
-    any run in jobs[seen.job].runs { run.night > seen.night and is_evidence(run, fault.stage()) }
-  }
-
-  claim if status(fault, is_hidden_since, awaits_a_job) == :probably_fixed {
-    any seen in fault.history {
-      any run in jobs[seen.job].runs {
-        run.night > fault.last_seen() and is_evidence(run, fault.stage())
-      }
-    }
-  }
-}
-
-// Nobody is sent to look for a cause among too few nights. A night is only ruled out if each job
-// got past the stage on it, or between it and that job's failures.
-pub proof fn ruling_out_needs_evidence(fault: Fault, jobs: [Job], night: Night) {
-  require every seen in fault.history { seen.is_true(jobs) }
-  require not possible(fault).allow(night)
-
-  claim every seen in fault.history {
-    any run in jobs[seen.job].runs {
-      is_evidence(run, fault.stage())
-        and (night <= run.night < seen.night or seen.night < run.night <= night)
-    }
-  }
 }

@@ -25,18 +25,7 @@ pub fn group(
     result.sum(each => mentions(each, slot)) == mentions(sightings, slot)
   }
 
-  // The same error in the same stage is never two symptoms, whichever jobs it hit.
-  claim every i, each in result {
-    every j, other in result {
-      every a in each {
-        every b in other {
-          if a.stage == b.stage and a.message == b.message { i == j }
-        }
-      }
-    }
-  }
-
-  // Nor are two errors that have the same words once the ignored names are gone.
+  // Errors in one stage that have the same words are never two symptoms, whichever jobs they hit.
   claim every i, each in result {
     every j, other in result {
       every a in each {
