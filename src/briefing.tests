@@ -3,7 +3,7 @@
 import ./nights { date }
 import ./patterns { no_patterns }
 import ./retired { none_retired }
-import ./sketches { SimilarSketch, Sketch, farm, message_of, retiring, stage_of }
+import ./sketches { Errors, Sketch, farm, message_of, retiring, stage_of }
 
 fn report_of(lines: [Text], retired: RetiredJobs) -> Report {
   Report.of(farm(lines), Stages.parse("a,b,c"), 80, no_patterns, retired)
@@ -152,11 +152,7 @@ fn check_against_model(lines: [Text], choice: Int, retired: RetiredJobs = none_r
 }
 
 test "a briefing agrees with the model" (sketch: Sketch, choice: u8) {
-  check_against_model(sketch.lines(), choice)
-}
-
-test "a briefing of similar errors agrees with the model" (sketch: SimilarSketch, choice: u8) {
-  check_against_model(sketch.lines(), choice)
+  check_against_model(sketch.lines(each(Errors.all)), choice)
 }
 
 test "a briefing with retired jobs agrees with the model" (

@@ -4,7 +4,7 @@ import ./briefing { Briefing }
 import ./patterns { no_patterns }
 import ./results { Results }
 import ./retired { none_retired }
-import ./sketches { SimilarSketch, Sketch, farm, message_of, retiring, stage_of }
+import ./sketches { Errors, Sketch, farm, message_of, retiring, stage_of }
 
 const stage_names = "a,b,c"
 
@@ -213,7 +213,9 @@ fn check_against_model(lines: [Text], is_retired: [Bool; 3] = [false; 3]) {
   }
 }
 
-test "a report agrees with the model" (sketch: Sketch) { check_against_model(sketch.lines()) }
+test "a report agrees with the model" (sketch: Sketch) {
+  check_against_model(sketch.lines(each(Errors.all)))
+}
 
 test "a report agrees with the model for every short history of two jobs" {
   symbols = ".-abB"
@@ -224,20 +226,15 @@ test "a report agrees with the model for every short history of two jobs" {
   }
 }
 
-test "a report of similar errors agrees with the model" (sketch: SimilarSketch) {
-  check_against_model(sketch.lines())
-}
-
 test "a report with retired jobs agrees with the model" (sketch: Sketch, is_retired: [Bool; 3]) {
   check_against_model(sketch.lines(), is_retired)
 }
 
 test "retiring jobs changes only the awaited jobs and the status" (
   sketch: Sketch,
-  similar: SimilarSketch,
   is_retired: [Bool; 3],
 ) {
-  (jobs, stages) = (farm(each(sketch.lines(), similar.lines())), Stages.parse(stage_names))
+  (jobs, stages) = (farm(sketch.lines(each(Errors.all))), Stages.parse(stage_names))
   before = Report.of(jobs, stages, 80, no_patterns, none_retired)
   var after = Report.of(jobs, stages, 80, no_patterns, retiring(is_retired))
   for at, entry in before.faults {
@@ -289,35 +286,17 @@ fn faults_from_csv(cells: [Cell], cut: Int = 0) -> List<Entry> {
   ).faults
 }
 
-fn check_without_skipped_runs(lines: [Text]) {
-  cells = cells_of(lines)
+test "leaving out the skipped and blocked runs changes no fault" (sketch: Sketch) {
+  cells = cells_of(sketch.lines(each(Errors.all)))
   expect faults_from_csv(cells.filter(cell => cell.symbol is not '-' | '!'))
     == faults_from_csv(cells)
 }
 
-test "leaving out the skipped and blocked runs changes no fault" (sketch: Sketch) {
-  check_without_skipped_runs(sketch.lines())
-}
-
-test "leaving out the skipped and blocked runs changes no group of similar errors" (
-  sketch: SimilarSketch,
-) {
-  check_without_skipped_runs(sketch.lines())
-}
-
-fn check_shuffled(lines: [Text], seed: u64) {
-  cells = cells_of(lines)
+test "the order of the rows and files changes no fault" (sketch: Sketch, seed: u64) {
+  cells = cells_of(sketch.lines(each(Errors.all)))
   var shuffled = copy cells, rng = random.new(seed)
   rng.shuffle(edit shuffled)
   expect faults_from_csv(shuffled, cut: rng.below(cells.size + 1)) == faults_from_csv(cells)
-}
-
-test "the order of the rows and files changes no fault" (sketch: Sketch, seed: u64) {
-  check_shuffled(sketch.lines(), seed)
-}
-
-test "the order of the rows changes no group of similar errors" (sketch: SimilarSketch, seed: u64) {
-  check_shuffled(sketch.lines(), seed)
 }
 
 fn briefing_from_csv(cells: [Cell], since: Int, cut: Int = 0) -> Briefing {
@@ -333,23 +312,17 @@ fn briefing_from_csv(cells: [Cell], since: Int, cut: Int = 0) -> Briefing {
   )
 }
 
-// A month of skipped and blocked runs is added, which would end any flakiness if they counted.
-fn check_briefing_of_real_runs(lines: [Text], seed: u64) {
-  cells = cells_of(lines.map(line => line + "-!".repeat(15)))
-  var real = cells.filter(cell => cell.symbol is not '-' | '!'), rng = random.new(seed)
-  rng.shuffle(edit real)
-  since = rng.below(lines[0].size + 2) - 1
-  expect briefing_from_csv(real, since, cut: rng.below(real.size + 1))
-    == briefing_from_csv(cells, since)
-}
-
 test "skipped and blocked rows, and the order of rows, change no briefing" (
   sketch: Sketch,
-  similar: SimilarSketch,
   seed: u64,
 ) {
-  check_briefing_of_real_runs(sketch.lines(), seed)
-  check_briefing_of_real_runs(similar.lines(), seed)
+  // A month of skipped and blocked runs is added, which would end any flakiness if they counted.
+  cells = cells_of(sketch.lines(each(Errors.all)).map(line => line + "-!".repeat(15)))
+  var real = cells.filter(cell => cell.symbol is not '-' | '!'), rng = random.new(seed)
+  rng.shuffle(edit real)
+  since = rng.below(sketch.nights.size + 2) - 1
+  expect briefing_from_csv(real, since, cut: rng.below(real.size + 1))
+    == briefing_from_csv(cells, since)
 }
 
 test "the night and then the job's name decide which similar error is first, in any order of rows" {

@@ -5,16 +5,6 @@
 import ./jobs { Job, Outcome, Run, Stage }
 import ./retired { RetiredJobs }
 
-pub table Mark | symbol: u8 {
-  passed       | '.'
-  skipped      | '-'
-  blocked      | '!'
-  first        | 'a'
-  second       | 'b'
-  other_second | 'B'
-  third        | 'c'
-}
-
 // These two take the symbol of an error.
 pub fn stage_of(symbol: u8) -> Stage {
   if symbol is 'x'..='z' { 1 } else { symbol.lower_ascii() - 'a' }
@@ -62,23 +52,27 @@ pub fn retiring(is_retired: [Bool]) -> RetiredJobs {
 // A generated farm. Each item is one night's results for three jobs.
 pub data Sketch { nights: List<[Mark; 3]> }
 
-pub fn Sketch.lines(self) -> List<Text> {
-  List.filled_by(3, job => @nights.map(marks => "{Char(marks[job].symbol)}").join(""))
+// A generated result has a symbol for each kind of errors.
+pub table Mark | unlike_symbol: u8 | similar_symbol: u8 {
+  passed       | '.'               | '.'
+  skipped      | '-'               | '-'
+  blocked      | '!'               | '!'
+  first_error  | 'a'               | 'a'
+  second_error | 'b'               | 'x'
+  third_error  | 'B'               | 'y'
+  fourth_error | 'c'               | 'z'
 }
 
-pub table SimilarMark | symbol: u8 {
-  passed              | '.'
-  skipped             | '-'
-  blocked             | '!'
-  first               | 'a'
-  one_end             | 'x'
-  middle              | 'y'
-  other_end           | 'z'
+// Unlike errors are in all three stages. The groups of similar ones depend on which is first.
+pub type Errors = unlike | similar
+
+pub fn Sketch.lines(self, errors: Errors = :unlike) -> List<Text> {
+  List.filled_by(3, job => @nights.map(marks => "{Char(marks[job].symbol(errors))}").join(""))
 }
 
-// A generated farm whose errors are mostly x, y and z, so that its groups depend on which is first.
-pub data SimilarSketch { nights: List<[SimilarMark; 3]> }
-
-pub fn SimilarSketch.lines(self) -> List<Text> {
-  List.filled_by(3, job => @nights.map(marks => "{Char(marks[job].symbol)}").join(""))
+fn Mark.symbol(self, errors: Errors) -> u8 {
+  match errors {
+    :unlike => @unlike_symbol
+    :similar => @similar_symbol
+  }
 }
