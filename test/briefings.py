@@ -1,6 +1,7 @@
 #!/usr/bin/env python3
 """Checks that a briefing takes about twice as long as the report at most, with very many faults."""
-import datetime, os, random, resource, subprocess
+import datetime, os, random
+from timing import timed_output
 
 # The processor's time varies a little from run to run, and the worst of these farms takes 2.
 MAX_RATIO = 3
@@ -16,14 +17,9 @@ def new_error():
 
 
 def run(*options):
-    """Returns the output and the processor's time, which a busy machine hardly changes."""
-    def used():
-        usage = resource.getrusage(resource.RUSAGE_CHILDREN)
-        return usage.ru_utime + usage.ru_stime
-
-    before = used()
+    """Returns the output and the time taken."""
     command = [os.environ["PROGRAM"], "--stages", "boot,test", "farm.csv", *options]
-    return subprocess.check_output(command, text=True, timeout=45), used() - before
+    return timed_output(command, timeout=45)
 
 
 def check(jobs, nights, outcome, counts):

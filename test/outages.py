@@ -1,6 +1,7 @@
 #!/usr/bin/env python3
 """Checks that outages with random names in their errors are reported in a few seconds."""
-import itertools, os, random, resource, subprocess
+import itertools, os, random
+from timing import timed_output
 
 JOBS, BAD_NIGHTS = 5000, 8
 LETTERS = "ghjklmnpqrstvwxz"
@@ -12,7 +13,8 @@ def random_name():
 
 
 def report(errors, *options):
-    """The jobs all pass, then give these errors night by night, and then all pass again."""
+    """Returns the output and the time taken, if the jobs all pass, then give these errors night by
+    night, and then all pass again."""
     outcomes = ["passed,,"] * JOBS + [f"failed,boot,{error}" for error in errors] + ["passed,,"] * JOBS
     results = "night,job,status,stage,message\n" + "".join(
         f"2027-03-{at // JOBS + 1:02},job-{at % JOBS:04},{outcome}\n"
@@ -20,26 +22,20 @@ def report(errors, *options):
     )
 
     command = [os.environ["PROGRAM"], "--stages", "boot,test", *options]
-    return subprocess.check_output(command, input=results, text=True, timeout=20)
+    return timed_output(command, input=results, timeout=20)
 
 
 evictions = [f"pod runner-{random_name()} was evicted from node" for _ in range(JOBS * BAD_NIGHTS)]
-text = report(evictions)
+text, _ = report(evictions)
 assert text.startswith("39,275 faults in 50,000 runs of 5,000 jobs: 39,275 fixed.\n"), text[:100]
-text = report(evictions, "--ignore", "runner-*")
+text, _ = report(evictions, "--ignore", "runner-*")
 assert text.startswith("1 fault in 50,000 runs of 5,000 jobs: 1 fixed.\n"), text[:100]
 assert "also worded" not in text, text
 
 
 def seconds_to_report(errors, similarity):
-    """Counts the processor's time, which a busy machine hardly changes."""
-    def used():
-        usage = resource.getrusage(resource.RUSAGE_CHILDREN)
-        return usage.ru_utime + usage.ru_stime
-
-    before = used()
-    report([" ".join(words) for words in errors], "--similarity", str(similarity))
-    return used() - before
+    _, seconds = report([" ".join(words) for words in errors], "--similarity", str(similarity))
+    return seconds
 
 
 def check_outage(forms, similarity, is_mixed):
