@@ -5,7 +5,7 @@ import ./lifetimes { Status }
 import ./patterns { Patterns }
 import ./phrases { Phrases }
 import ./report { Entry, FailedRun, Hiding, Report, Window }
-import ./wording
+import ./terminal_codes { without_terminal_codes }
 
 const max_listed = 3
 const max_message_bytes = 200
@@ -100,7 +100,7 @@ fn one_of_each_wording(
 }
 
 pub fn one_line(message: Str) -> Text {
-  line = wording.without_terminal_codes(message).words().list().join(" ")
+  line = without_terminal_codes(message).words().list().join(" ")
   if line.is_empty() { return "(no message)" }
   if line.size > max_message_bytes { "{line.first_bytes(max_message_bytes)}..." } else { line }
 }

@@ -2,6 +2,7 @@
 import unicode
 import ./letters { is_in_longer_word, is_name_char, is_word_char, split_at_breaks }
 import ./patterns { Patterns }
+import ./terminal_codes { without_terminal_codes }
 
 // A message's lasting words, in lower case, sorted and with no repeats.
 pub type Wording { pub readonly words: List<Text> }
@@ -116,34 +117,6 @@ fn lasting_part(name: Str) -> Text? {
 // An address or a hash. `git describe` puts a g before its hash.
 fn is_id(part: Str) -> Bool {
   part.starts_with("0x") or is_hex(part.trim_prefix("g"), min_hash_digits)
-}
-
-// In a terminal code, these come before the one byte that ends it (ECMA-48).
-const after_bracket = ascii_set_where(c => c is ' '..='?')
-const after_escape = ascii_set_where(c => c is ' '..='/')
-
-// Removes terminal codes such as ESC[1;31m and ESC(B, which would otherwise run into the next word.
-pub fn without_terminal_codes(message: Str) -> Text {
-  without_marked(without_closed_codes(message), "\u{1b}", rest => {
-    end = if rest.starts_with("[") {
-      rest.skip(1, after_bracket)
-    } else {
-      rest.skip(0, after_escape)
-    }
-
-    if rest.get(end) is some('0'..='~') { rest[end + 1..] } else { rest[end..] }
-  })
-}
-
-const bell_or_escape = ascii_set("\u{7}\u{1b}")
-
-// Removes links and titles, from ESC] to BEL or ESC\. One with another ESC before that is kept.
-fn without_closed_codes(message: Str) -> Text {
-  without_marked(message, "\u{1b}]", rest => {
-    closing = rest[(rest.find_in(bell_or_escape) else rest.size)..]
-    after = closing.strip_prefix("\u{7}") else closing.strip_prefix("\u{1b}\\")
-    if after is some(text) { text } else { "\u{1b}]{rest}" }
-  })
 }
 
 // Removes /tmp/ and the name after it, which is usually random.

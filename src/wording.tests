@@ -1,6 +1,6 @@
 import ./patterns { no_patterns }
 
-fn words(message: Str) -> Text { Wording.of(message, "api-arm", no_patterns).words.join(" ") }
+pub fn words(message: Str) -> Text { Wording.of(message, "api-arm", no_patterns).words.join(" ") }
 
 test "case, order, punctuation and repeats are forgotten" {
   expect words("No space: NO  space left!") == "left no space"
@@ -41,7 +41,6 @@ test "the job's own name is dropped, unless it's part of a word" {
   expect words("api-arm64") == "api arm" and words("test_api-arm") == "arm test_api"
 }
 
-expect words("\u{1b}[1;31m\u{1b}[Kerror\u{1b}[0m: oops\u{1b}[") == "error oops"
 expect words(each("", "137", " ... ", "___", "\u{26a0}\u{fe0f}")) == ""
 
 test "any message has a wording" (message: Text, job_name: Text) {
@@ -97,10 +96,6 @@ test "a date is dropped if it's written in full" {
   expect words("expired on Monday, 1 March 2027, 11:59 PM") == "expired on"
 }
 
-test "the codes that tput and progress bars print are dropped" {
-  expect words("\u{1b}[?25l\u{1b}[38:5:196m\u{1b}7error\u{1b}(B\u{1b}[m: oops") == "error oops"
-}
-
 // The ways that a message may write a random number.
 fn spellings(id: u64) -> List<Text> {
   hex = id.hex(16)
@@ -121,11 +116,6 @@ test "no weekday or month is a word, in full or cut short" {
   days = "Monday Tuesday Wednesday Thursday Friday Saturday Sunday"
   months = "January February March April May June July August September October November December"
   for name in "{days} {months}".words() { expect words("{name} 1st, {name[..3]} 1") == "" }
-}
-
-test "no terminal code changes a wording" {
-  start = each("[", "[0", "[1;31", "[38:5:196", "[?25", "[>4;2", "[2 ", "(", ")")
-  expect words("no \u{1b}{start}{each("m", "B", "l", "@", "~")}space") == "no space"
 }
 
 fn words_ignoring(list: Str, message: Str) -> Text {
@@ -246,45 +236,6 @@ test "a hash, an address, a date or an id is dropped even if it has many letters
 test "a word after a number is kept if it only begins like an address or a date" {
   expect words("0XmlParser 1MarchingCubes 2StopSeptember")
     == "marchingcubes stopseptember xmlparser"
-}
-
-// What may be on either side of a link or a title, including the halves of other codes.
-table Output | text: Str {
-  word       | "disk"
-  accented   | "prüfung"
-  space      | " "
-  temporary  | "/tmp/"
-  own_name   | "api-arm"
-  color      | "\u{1b}[1;31m"
-  half_color | "\u{1b}[1"
-  link       | "\u{1b}]8;;https://gcc.gnu.org/\u{7}"
-  title      | "\u{1b}]0;root@host: ~\u{1b}\\"
-  bell       | "\u{7}"
-  terminator | "\u{1b}\\"
-}
-
-test "no closed code changes a wording or what's shown, wherever it is and whatever it holds" (
-  before: List<Output>,
-  content: Text,
-  after: List<Output>,
-) {
-  (start, end) = (before.map(each => each.text).join(""), after.map(each => each.text).join(""))
-  inside = content.replace("\u{1b}", "").replace("\u{7}", "")
-  message = "{start}\u{1b}]{inside}{each("\u{7}", "\u{1b}\\")}{end}"
-  expect words(message) == words(start + end)
-  expect without_terminal_codes(message) == without_terminal_codes(start + end)
-}
-
-test "what lies between two codes stays" (text: Text) {
-  shown = text.replace("\u{1b}", "")
-  code = "\u{1b}]8;;x{each("\u{7}", "\u{1b}\\")}"
-  expect without_terminal_codes("{code}{shown}{code}") == shown
-}
-
-test "a code that isn't closed before the next ESC loses only its first two bytes" {
-  next = each("", "\u{1b}", "\u{1b}[0m", "\u{1b}]0;title\u{7}")
-  expect without_terminal_codes("no \u{1b}]0;disk{next}") == "no 0;disk"
-  expect without_terminal_codes("\u{1b}[1\u{1b}]0;disk\u{1b}]\u{7} full\u{7}") == "0;disk full\u{7}"
 }
 
 // Each word is followed by the joiner, so that words with and without case make one name.
