@@ -28,25 +28,36 @@ table is_break(before: Kind, after: Kind) -> Bool {
   _                | _                => false
 }
 
-// Cuts the text at each break, and loses none of it. There's always at least one piece.
+// Cuts the text at each break, and loses none of it.
 pub fn split_at_breaks(text: Str) -> List<Str> {
   if text.is_ascii() { return [text] }
 
-  var pieces = List<Str>(), start = 0, before = Kind.other
+  var pieces = List<Str>(), rest = text
+  while not rest.is_empty() {
+    end = end_of_stretch(rest, _ => true)
+    pieces.push(rest[..end])
+    rest = rest[end..]
+  }
+
+  pieces
+}
+
+// The name that the text begins with, and any dots at its ends. It's empty if there's none.
+pub fn leading_name(text: Str) -> Str { text[..end_of_stretch(text, is_name_char)] }
+
+// The position of the first break, or of the first character that doesn't belong.
+fn end_of_stretch(text: Str, belongs: fn(Char) -> Bool) -> Size {
+  var before = Kind.other
   for (at, c) in unicode.char_indices(text) {
+    if not belongs(c) { return at }
     kind = kind_of(c)
     if kind == :mark { continue }  // It goes with the letter before it.
 
-    if is_break(before, kind) {
-      pieces.push(text[start..at])
-      start = at
-    }
-
+    if is_break(before, kind) { return at }
     before = kind
   }
 
-  pieces.push(text[start..])
-  pieces
+  text.size
 }
 
 // Whether a digit, an underscore, a letter with case or such a letter's mark touches that part.

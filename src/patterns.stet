@@ -1,9 +1,10 @@
 // The names that a farm says are noise in its messages, such as runner-*.
 import glob
 import unicode
-import ./letters { is_name_char, split_at_breaks }
+import ./letters { is_name_char, leading_name }
 
-pub type Patterns { caseless: List<Text> }
+// Each pattern is folded to one case.
+pub type Patterns { folded: List<Text> }
 
 pub table InvalidPattern | message: LogLine {
   empty                  | "--ignore has an empty pattern"
@@ -12,7 +13,7 @@ pub table InvalidPattern | message: LogLine {
 
 // Reads any number of lists such as "runner-*, cet".
 pub fn Patterns.parse(lists: [Text]) -> Patterns {
-  var caseless = List<Text>()
+  var folded = List<Text>()
   for list in lists {
     for pattern in list.split(',').map(piece => piece.trim()) {
       if pattern.is_empty() { fail InvalidPattern.empty }
@@ -20,31 +21,27 @@ pub fn Patterns.parse(lists: [Text]) -> Patterns {
         fail InvalidPattern.bad_character
       }
 
-      caseless.push(without_case(pattern))
+      folded.push(fold_case(pattern))
     }
   }
 
-  Patterns { caseless }
+  Patterns { folded }
 }
 
-pub const no_patterns = Patterns { caseless: [] }
+pub const no_patterns = Patterns { folded: [] }
 
-pub fn Patterns.is_empty(self) -> Bool { @caseless.is_empty() }
+pub fn Patterns.is_empty(self) -> Bool { @folded.is_empty() }
 
 // Puts a space in place of each name that a pattern matches.
 pub fn Patterns.blank_out(self, message: Str) -> Text {
-  var kept = ""
-  for piece in split_at_breaks(message) {
-    var rest = piece
-    while not rest.is_empty() {
-      // A name neither begins nor ends with a dot.
-      (gap, after_gap) = unicode.split_prefix_where(rest, c => c == '.' or not is_name_char(c))
-      (stretch, _) = unicode.split_prefix_where(after_gap, is_name_char)
-      name = stretch.trim_chars(".")
-      kept.add(gap)
-      kept.add(if @matches(name) { " " } else { name })
-      rest = after_gap[name.size..]
-    }
+  var kept = "", rest = message
+  while not rest.is_empty() {
+    // A name neither begins nor ends with a dot.
+    (gap, after_gap) = unicode.split_prefix_where(rest, c => c == '.' or not is_name_char(c))
+    name = leading_name(after_gap).trim_chars(".")
+    kept.add(gap)
+    kept.add(if @matches(name) { " " } else { name })
+    rest = after_gap[name.size..]
   }
 
   kept
@@ -52,14 +49,14 @@ pub fn Patterns.blank_out(self, message: Str) -> Text {
 
 fn Patterns.matches(self, name: Str) -> Bool {
   // `parse` refuses ? and \, so * is the only character that's special here.
-  key = without_case(name)
-  not name.is_empty() and @caseless.any(pattern => glob.matches_wildcard(pattern, key))
+  key = fold_case(name)
+  not name.is_empty() and @folded.any(pattern => glob.matches_wildcard(pattern, key))
 }
 
 pub proof fn order_makes_no_difference(a: Patterns, b: Patterns, name: Str) {
-  require is_permutation(a.caseless, b.caseless)
+  require is_permutation(a.folded, b.folded)
   claim a.matches(name) == b.matches(name)
 }
 
 // Lower case alone has two forms of Σ, and would take the one before a * for the end of a word.
-fn without_case(text: Str) -> Text { unicode.fold_simple(unicode.lower(text)) }
+fn fold_case(text: Str) -> Text { unicode.fold_simple(unicode.lower(text)) }

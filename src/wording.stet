@@ -1,7 +1,8 @@
 // Reduces an error message to the words that stay the same from one run to the next.
 import unicode
-import ./letters { is_in_longer_word, is_name_char, is_word_char, split_at_breaks }
+import ./letters { is_in_longer_word, is_word_char, split_at_breaks }
 import ./patterns { Patterns }
+import ./temporary_names { without_temporary_names }
 import ./terminal_codes { without_terminal_codes }
 
 // A message's lasting words, in lower case, sorted and with no repeats.
@@ -117,27 +118,6 @@ fn lasting_part(name: Str) -> Text? {
 // An address or a hash. `git describe` puts a g before its hash.
 fn is_id(part: Str) -> Bool {
   part.starts_with("0x") or is_hex(part.trim_prefix("g"), min_hash_digits)
-}
-
-// Removes /tmp/ and the name after it, which is usually random.
-fn without_temporary_names(message: Str) -> Text {
-  without_marked(message, "/tmp/", rest => {
-    (stretch, after) = unicode.split_prefix_where(rest, is_name_char)
-    name = split_at_breaks(stretch)[0]
-
-    // A word that begins at a break mustn't run into the one before /tmp/.
-    if name == stretch { after } else { " {rest[name.size..]}" }
-  })
-}
-
-// Removes each marker. `keep` is given the text from there to the next, and returns what's left.
-fn without_marked(message: Str, marker: Str, keep: fn(Str) -> Text) -> Text {
-  var kept = ""
-  for position, piece in message.split_text(marker).list() {
-    if position == 0 { kept.add(piece) } else { kept.add(keep(piece)) }
-  }
-
-  kept
 }
 
 // Removes the name wherever it isn't part of a longer word.

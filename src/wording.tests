@@ -31,10 +31,6 @@ test "a name keeps its letters" {
   expect words("worker17 failed test_sha256_pad") == "failed test_sha_pad worker"
 }
 
-test "a temporary name is dropped, and what's inside it is kept" {
-  expect words("no /tmp/tmp.XkQz_p/out or /var/tmp/qwz: gone") == "gone no or out var"
-}
-
 test "the job's own name is dropped, unless it's part of a word" {
   expect words("api-arm: /work/api-arm/out is full") == "full is out work"
   expect words("api-armor xapi-arm") == "api arm armor xapi"
@@ -49,27 +45,19 @@ test "any message has a wording" (message: Text, job_name: Text) {
 
 test "the job's own name is dropped in any case" { expect words("API-ARM crashed") == "crashed" }
 
-test "a temporary name is dropped whole if it has the job's name in it" {
-  expect words("no /tmp/api-arm.XkQzp/out") == "no out"
-}
-
-table Piece  | text: Str {
-  own_name   | "api-arm"
-  letters    | "XkQzp"
-  digits     | "17"
-  dash       | "-"
-  dot        | "."
-  underscore | "_"
+pub table Piece | text: Str {
+  own_name      | "api-arm"
+  letters       | "XkQzp"
+  digits        | "17"
+  dash          | "-"
+  dot           | "."
+  underscore    | "_"
 }
 
 test "no change of case, in a message or its job's name, changes a wording" (pieces: List<Piece>) {
   message = pieces.map(piece => piece.text).join("")
   expect Wording.of(message.upper_ascii(), "api-ARM", no_patterns)
     == Wording.of(message, "api-arm", no_patterns)
-}
-
-test "no temporary name changes a wording" (pieces: List<Piece>) {
-  expect words("no /tmp/{pieces.map(piece => piece.text).join("")}/out") == "no out"
 }
 
 test "a word isn't taken for a hash just because it's spelled with a to f" {
@@ -118,7 +106,7 @@ test "no weekday or month is a word, in full or cut short" {
   for name in "{days} {months}".words() { expect words("{name} 1st, {name[..3]} 1") == "" }
 }
 
-fn words_ignoring(list: Str, message: Str) -> Text {
+pub fn words_ignoring(list: Str, message: Str) -> Text {
   Wording.of(message, "api-arm", Patterns.parse([list])).words.join(" ")
 }
 
@@ -145,28 +133,28 @@ test "a pattern that matches nothing changes no wording" (pieces: List<Piece>) {
 }
 
 // Words in alphabets that have no case. Some have a mark, or a letter that only modifies another.
-table Caseless | text: Str {
-  japanese     | "秒後にタイムアウトしました"
-  lengthened   | "エラー"
-  voiced       | "ヒ\u{3099}ルト\u{3099}"
-  chinese      | "次"
-  thai         | "ไม่ได้"
-  hebrew       | "שגיאה"
+pub table Caseless | text: Str {
+  japanese         | "秒後にタイムアウトしました"
+  lengthened       | "エラー"
+  voiced           | "ヒ\u{3099}ルト\u{3099}"
+  chinese          | "次"
+  thai             | "ไม่ได้"
+  hebrew           | "שגיאה"
 }
 
 // What may touch them: noise, and words in alphabets that have case.
-table Neighbor | text: Str {
-  number       | "30"
-  marked_digit | "3\u{fe0f}"
-  unit         | "212µs"
-  hash         | "3a9f0c2"
-  letter_hash  | "fbadcae"
-  address      | "0xdeadbeef"
-  uuid         | "f47ac10b-abcd-4372-a567-0e02b2c3d479"
-  month        | "March"
-  pod          | "runner-xkqzp"
-  accented     | "cafe\u{301}"
-  cyrillic     | "Узел"
+pub table Neighbor | text: Str {
+  number           | "30"
+  marked_digit     | "3\u{fe0f}"
+  unit             | "212µs"
+  hash             | "3a9f0c2"
+  letter_hash      | "fbadcae"
+  address          | "0xdeadbeef"
+  uuid             | "f47ac10b-abcd-4372-a567-0e02b2c3d479"
+  month            | "March"
+  pod              | "runner-xkqzp"
+  accented         | "cafe\u{301}"
+  cyrillic         | "Узел"
 }
 
 test "text with no case is never dropped, whatever it's joined to" (
@@ -195,12 +183,12 @@ test "a word with no case is kept whole" (caseless: Caseless) {
 }
 
 // None is a hex digit. One takes two bytes, one has a mark, and one gains a mark in lower case.
-table Letter | text: Str {
-  small      | "q"
-  capital    | "Z"
-  cyrillic   | "ж"
-  marked     | "u\u{308}"
-  dotted     | "İ"
+pub table Letter | text: Str {
+  small          | "q"
+  capital        | "Z"
+  cyrillic       | "ж"
+  marked         | "u\u{308}"
+  dotted         | "İ"
 }
 
 test "after a number, eight or more letters are a word, and fewer are its unit" (
@@ -236,25 +224,6 @@ test "a hash, an address, a date or an id is dropped even if it has many letters
 test "a word after a number is kept if it only begins like an address or a date" {
   expect words("0XmlParser 1MarchingCubes 2StopSeptember")
     == "marchingcubes stopseptember xmlparser"
-}
-
-// Each word is followed by the joiner, so that words with and without case make one name.
-test "no temporary name in any alphabet changes a wording, whatever is beside it" (
-  parts: List<(Letter, Caseless)>,
-  last: Neighbor,
-) {
-  joiner = each("-", "_", ".")
-  name = parts.flat_map(((letter, caseless)) => [letter.text, caseless.text]) + [last.text]
-  form = each("no /tmp/NAME", "ΟΔΟΣ/tmp/NAME/out", "/tmp/NAME:Σ", "a/tmp/NAMEを開けません")
-  message = form.replace("NAME", name.join(joiner))
-  expect words(message) == words(form.replace("NAME", "x"))
-  expect words_ignoring("q*,ж*", message) == words(message)
-}
-
-test "a temporary name ends where an ignored one does" (caseless: Caseless, neighbor: Neighbor) {
-  (first, second) = each((caseless.text, neighbor.text), (neighbor.text, caseless.text))
-  expect words("no/tmp/{first}{second} left") == words("no {second} left")
-  expect words("ファイル/tmp/{first}{second}") == words("ファイル {second}")
 }
 
 // What may touch a job's name, and whether that makes it part of a longer word.
