@@ -1,7 +1,7 @@
 // Decides whether a job's name is noise in its own error. In "cannot connect to db" it isn't, if
 // another job gives that error too.
 import ./patterns { Patterns }
-import ./wording { Wording }
+import ./wording { PlainMessage, Wording }
 
 // A phrase is the errors in one stage that have just the same words, with the jobs' names left in.
 // Phrases are numbered from 0, and S is whatever tells the stages apart.
@@ -21,16 +21,16 @@ pub spec fn Phrases.number_of(self, stage: S, words: List<Text>) -> Size? {
 
 // Notes a failed run, and returns the number of its phrase.
 pub fn Phrases.add(edit self, stage: S, message: Str, job_name: Str, ignored: Patterns) -> Size {
-  claim Wording.with_names(message, ignored) returns _
-    and @number_of(stage, Wording.with_names(message, ignored).words) == result
+  claim PlainMessage.of(message, ignored).wording() returns _
+    and @number_of(stage, PlainMessage.of(message, ignored).wording().words) == result
 
   // No phrase is ever renumbered.
   claim every key, number in old @numbers { @numbers.get(key) == number }
 
-  (as_written, names_itself) = wording.read_in_job(message, job_name, ignored)
-  phrase = @numbers.get_or_insert((stage, as_written.words), @witnesses.size)
+  plain = PlainMessage.of(message, ignored)
+  phrase = @numbers.get_or_insert((stage, plain.wording().words), @witnesses.size)
   if phrase == @witnesses.size { @witnesses.push(:nobody) }
-  if not names_itself {
+  if not plain.names_job(job_name) {
     @witnesses[phrase] = if @has_other_witness(phrase, job_name) {
       :several
     } else {
@@ -49,8 +49,9 @@ pub fn Phrases.wording(
   job_name: Str,
   ignored: Patterns,
 ) -> Wording {
-  if @has_other_witness(phrase, job_name) { return Wording.with_names(message, ignored) }
-  Wording.of(message, job_name, ignored)
+  plain = PlainMessage.of(message, ignored)
+  if @has_other_witness(phrase, job_name) { return plain.wording() }
+  plain.without_job_name(job_name).wording()
 }
 
 fn Phrases.has_other_witness(self, phrase: Size, job_name: Str) -> Bool {

@@ -3,7 +3,7 @@ import ./jobs { Job, Stage }
 import ./patterns { Patterns }
 import ./phrases { Phrases }
 import ./sightings { Sighting, Slot, are_in_order, is_history, mentions }
-import ./wording { Wording, are_ascending }
+import ./wording { PlainMessage, Wording, are_ascending }
 
 // How many of all the words in two messages have to be in both, as a percentage.
 pub type Similarity = Int where 1 <= it <= 100
@@ -31,8 +31,8 @@ pub fn group(
       every a in each {
         every b in other {
           if a.stage == b.stage
-              and Wording.with_names(a.message, ignored).words
-                == Wording.with_names(b.message, ignored).words {
+              and PlainMessage.of(a.message, ignored).wording().words
+                == PlainMessage.of(b.message, ignored).wording().words {
             i == j
           }
         }
@@ -43,10 +43,10 @@ pub fn group(
   var phrases = Phrases<Stage>(), numbers = List<Size>()
   for at, sighting in sightings {
     invariant numbers.size == at and every i in 0..at {
-      Wording.with_names(sightings[i].message, ignored) returns _
+      PlainMessage.of(sightings[i].message, ignored).wording() returns _
         and phrases.number_of(
           sightings[i].stage,
-          Wording.with_names(sightings[i].message, ignored).words,
+          PlainMessage.of(sightings[i].message, ignored).wording().words,
         ) == numbers[i]
     }
 
@@ -72,9 +72,11 @@ pub fn group(
     invariant every key, known in by_phrase { is_in_stage(catalog.symptoms, known, key.0) }
     invariant every i in 0..groups.size {
       every member in groups[i] {
-        Wording.with_names(member.message, ignored) returns _
-          and phrases.number_of(member.stage, Wording.with_names(member.message, ignored).words)
-            is some(phrase)
+        PlainMessage.of(member.message, ignored).wording() returns _
+          and phrases.number_of(
+            member.stage,
+            PlainMessage.of(member.message, ignored).wording().words,
+          ) is some(phrase)
           and by_phrase.get((member.stage, phrase)) == i
       }
     }

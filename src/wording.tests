@@ -1,25 +1,17 @@
+// The helpers and tables here also serve the tests of each kind of noise, which are beside the
+// module that drops it.
 import ./patterns { no_patterns }
 
-pub fn words(message: Str) -> Text { Wording.of(message, "api-arm", no_patterns).words.join(" ") }
-
-test "case, order, punctuation and repeats are forgotten" {
-  expect words("No space: NO  space left!") == "left no space"
-  expect words("‘Größe’ fehlt") == "fehlt größe"
+fn wording_in_job(message: Str, job_name: Str, ignored: Patterns = no_patterns) -> Wording {
+  PlainMessage.of(message, ignored).without_job_name(job_name).wording()
 }
 
-test "the job's own name is dropped, unless it's part of a word" {
-  expect words("api-arm: /work/api-arm/out is full") == "full is out work"
-  expect words("api-armor xapi-arm") == "api arm armor xapi"
-  expect words("api-arm64") == "api arm" and words("test_api-arm") == "arm test_api"
+// These two drop the name of the job, which is api-arm.
+pub fn words(message: Str) -> Text { wording_in_job(message, "api-arm").words.join(" ") }
+
+pub fn words_ignoring(list: Str, message: Str) -> Text {
+  wording_in_job(message, "api-arm", Patterns.parse([list])).words.join(" ")
 }
-
-expect words(each("", "137", " ... ", "___", "\u{26a0}\u{fe0f}")) == ""
-
-test "any message has a wording" (message: Text, job_name: Text) {
-  expect Wording.of(message, job_name, no_patterns).words.all(word => not word.is_empty())
-}
-
-test "the job's own name is dropped in any case" { expect words("API-ARM crashed") == "crashed" }
 
 pub table Piece | text: Str {
   own_name      | "api-arm"
@@ -30,44 +22,13 @@ pub table Piece | text: Str {
   underscore    | "_"
 }
 
-test "no change of case, in a message or its job's name, changes a wording" (pieces: List<Piece>) {
-  message = pieces.map(piece => piece.text).join("")
-  expect Wording.of(message.upper_ascii(), "api-ARM", no_patterns)
-    == Wording.of(message, "api-arm", no_patterns)
-}
-
-test "a word keeps its vowel signs" { expect words("कील काल") == "काल कील" }
-
-test "messages that name different things have different wordings" {
-  names = "feed face dead added facade cart größe कील काल".words().list()
-  form = each("no NAME", "12 NAME 34", "NAME.py:12", "001_NAME", "test_NAME_2", "/src/NAME/1")
-  expect Set.of(names.map(name => words(form.replace("NAME", name)))).size == names.size
-}
-
-pub fn words_ignoring(list: Str, message: Str) -> Text {
-  Wording.of(message, "api-arm", Patterns.parse([list])).words.join(" ")
-}
-
-test "terminal codes and temporary names are dropped before the patterns are tried" {
-  expect words_ignoring("runner-*", "no \u{1b}[1mrunner-\u{1b}[0mxkq") == "no"
-  expect words_ignoring("tmp", "no {each("/tmp/", "/TMP/")}Xqzz/out") == "no out"
-}
-
-test "the job's name and the other noise are dropped after the patterns are tried" {
-  expect words_ignoring("api-*,7-*,mon-*", "no api-arm-xkq 7-zip mon-ami") == "no"
-  expect words_ignoring("worker", "API-ARM: worker17 lost 0x7f on Monday") == "lost on worker"
-}
-
-test "an ignored name counts as a space, whatever is beside it" {
-  before = each("", "lost ", "ΟΔΟΣ:", "4372:", "a/..", "‘")
-  after = each("", " lost", ":Σ", ":feed", "../a", "’")
-  name = each("Runner-xkq", "runner-", "runner-7", "7_build", "api-arm_build", "узел.a_build")
-  expect words_ignoring("runner-*,*_build", "{before}{name}{after}") == words("{before} {after}")
-}
-
-test "a pattern that matches nothing changes no wording" (pieces: List<Piece>) {
-  message = "Größe /tmp/x/{pieces.map(piece => piece.text).join("")}"
-  expect words_ignoring("runner-*", message) == words(message)
+// None is a hex digit. One takes two bytes, one has a mark, and one gains a mark in lower case.
+pub table Letter | text: Str {
+  small          | "q"
+  capital        | "Z"
+  cyrillic       | "ж"
+  marked         | "u\u{308}"
+  dotted         | "İ"
 }
 
 // Words in alphabets that have no case. Some have a mark, or a letter that only modifies another.
@@ -95,6 +56,34 @@ pub table Neighbor | text: Str {
   cyrillic         | "Узел"
 }
 
+test "case, order, punctuation and repeats are forgotten" {
+  expect words("No space: NO  space left!") == "left no space"
+  expect words("‘Größe’ fehlt") == "fehlt größe"
+}
+
+test "no change of case, in a message or its job's name, changes a wording" (pieces: List<Piece>) {
+  message = pieces.map(piece => piece.text).join("")
+  expect wording_in_job(message.upper_ascii(), "api-ARM") == wording_in_job(message, "api-arm")
+}
+
+expect words(each("", "137", " ... ", "___", "\u{26a0}\u{fe0f}")) == ""
+
+test "any message has a wording" (message: Text, job_name: Text) {
+  expect wording_in_job(message, job_name).words.all(word => not word.is_empty())
+}
+
+test "messages that name different things have different wordings" {
+  names = "feed face dead added facade cart größe कील काल".words().list()
+  form = each("no NAME", "12 NAME 34", "NAME.py:12", "001_NAME", "test_NAME_2", "/src/NAME/1")
+  expect Set.of(names.map(name => words(form.replace("NAME", name)))).size == names.size
+}
+
+test "a word keeps its vowel signs" { expect words("कील काल") == "काल कील" }
+
+test "a word with no case is kept whole" (caseless: Caseless) {
+  expect words(caseless.text) == caseless.text
+}
+
 test "text with no case is never dropped, whatever it's joined to" (
   before: List<Neighbor>,
   caseless: Caseless,
@@ -116,47 +105,24 @@ test "text with no case is read as if there were spaces around it" (
   expect words_ignoring(patterns, parts.join("")) == words_ignoring(patterns, parts.join(" "))
 }
 
-test "a word with no case is kept whole" (caseless: Caseless) {
-  expect words(caseless.text) == caseless.text
+test "terminal codes and temporary names are dropped before the patterns are tried" {
+  expect words_ignoring("runner-*", "no \u{1b}[1mrunner-\u{1b}[0mxkq") == "no"
+  expect words_ignoring("tmp", "no {each("/tmp/", "/TMP/")}Xqzz/out") == "no out"
 }
 
-// None is a hex digit. One takes two bytes, one has a mark, and one gains a mark in lower case.
-pub table Letter | text: Str {
-  small          | "q"
-  capital        | "Z"
-  cyrillic       | "ж"
-  marked         | "u\u{308}"
-  dotted         | "İ"
+test "the job's name and the other noise are dropped after the patterns are tried" {
+  expect words_ignoring("api-*,7-*,mon-*", "no api-arm-xkq 7-zip mon-ami") == "no"
+  expect words_ignoring("worker", "API-ARM: worker17 lost 0x7f on Monday") == "lost on worker"
 }
 
-// What may touch a job's name, and whether that makes it part of a longer word.
-table Touch       | text: Str         | keeps_name: Bool {
-  nothing         | ""                | false
-  dash            | "-"               | false
-  dot             | "."               | false
-  quote           | "’"               | false
-  japanese        | "が"              | false
-  lengthener      | "ー"              | false
-  marked_japanese | "か\u{3099}"      | false
-  ascii           | "x"               | true
-  digit           | "7"               | true
-  underscore      | "_"               | true
-  cyrillic        | "Ы"               | true
-  four_bytes      | "\u{10428}"       | true
-  marked          | "u\u{308}\u{304}" | true
+test "an ignored name counts as a space, whatever is beside it" {
+  before = each("", "lost ", "ΟΔΟΣ:", "4372:", "a/..", "‘")
+  after = each("", " lost", ":Σ", ":feed", "../a", "’")
+  name = each("Runner-xkq", "runner-", "runner-7", "7_build", "api-arm_build", "узел.a_build")
+  expect words_ignoring("runner-*,*_build", "{before}{name}{after}") == words("{before} {after}")
 }
 
-fn keeps_name(message: Str, job_name: Str) -> Bool {
-  Wording.of(message, job_name, no_patterns) == Wording.with_names(message, no_patterns)
-}
-
-test "a job's name is kept just where it's part of a longer word" (before: Touch, after: Touch) {
-  name = each("api", "Тест", "cafe\u{301}", "試験", "試験a")
-  expect keeps_name("no {before.text}{name}{after.text} left", name)
-    == (before.keeps_name or after.keeps_name)
-}
-
-test "a mark on a job's last letter keeps the name if that letter has case" {
-  expect keeps_name("no cafe\u{301}", "cafe") and keeps_name("no чаи\u{306}", "чаи")
-  expect not keeps_name("no ビルト\u{3099}", "ビルト")
+test "a pattern that matches nothing changes no wording" (pieces: List<Piece>) {
+  message = "Größe /tmp/x/{pieces.map(piece => piece.text).join("")}"
+  expect words_ignoring("runner-*", message) == words(message)
 }
