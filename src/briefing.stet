@@ -8,11 +8,8 @@ import ./blocking
 import ./flakiness
 import ./jobs { Job, Run, are_in_name_order }
 import ./lifetimes { Status }
-import ./patterns { Patterns }
 import ./report { Entry, Report, fault_id, position_of }
-import ./retired { RetiredJobs }
-import ./stages { Stages }
-import ./symptoms { Similarity }
+import ./settings { Settings }
 
 // Faults are named by their ids in the report.
 pub data Briefing {
@@ -48,16 +45,8 @@ pub data FlakyError { stage: Text, message: Text, latest: Text, faults: List<Tex
 pub data BriefedReport { findings: format.Flat<Report>, briefing: Briefing }
 pub BriefedReport is Json
 
-// `findings` is the report that the last five arguments give.
-pub fn Briefing.of(
-  findings: Report,
-  since: Date,
-  jobs: [Job],
-  stages: Stages,
-  similarity: Similarity,
-  ignored: Patterns,
-  retired: RetiredJobs,
-) -> Briefing {
+// `findings` is the report that the last two arguments give.
+pub fn Briefing.of(findings: Report, since: Date, jobs: [Job], settings: Settings) -> Briefing {
   proved require are_in_name_order(jobs)
 
   // Every fault is accounted for exactly once, and nothing else is.
@@ -76,25 +65,20 @@ pub fn Briefing.of(
 
   // No fault stops a retired job.
   claim every news in result.to_mend + result.cured + result.closed {
-    every name in news.stops { not retired.has(name) }
+    every name in news.stops { not settings.retired.has(name) }
   }
 
   // A fault is left out only if the reader already knows all about it.
   claim every id in result.left_out {
     any entry in findings.faults {
-      entry.id == id
-        and is_old_news(
-          entry,
-          since,
-          Report.of(up_to(jobs, since), stages, similarity, ignored, retired),
-        )
+      entry.id == id and is_old_news(entry, since, Report.of(up_to(jobs, since), settings))
     }
   }
 
-  earlier = Report.of(up_to(jobs, since), stages, similarity, ignored, retired)
+  earlier = Report.of(up_to(jobs, since), settings)
   errors = flakiness.flaky_errors(findings.faults, jobs)
   statuses = earlier_statuses(findings, earlier, since)
-  all_news = gather_news(findings, statuses, errors, jobs, stages, retired)
+  all_news = gather_news(findings, statuses, errors, jobs, settings)
   arrange(findings.faults, all_news, errors, since)
 }
 
@@ -183,21 +167,20 @@ fn gather_news(
   statuses: [Status?],
   errors: [Size?],
   jobs: [Job],
-  stages: Stages,
-  retired: RetiredJobs,
+  settings: Settings,
 ) -> List<News> {
   proved require statuses.size == findings.faults.size
   claim are_about(result, findings.faults)
   claim every at, news in result { news.was == statuses[at] }
   claim every news in result {
-    every name in news.stops { not retired.has(name) }
+    every name in news.stops { not settings.retired.has(name) }
   }
 
   holders = findings.faults_by_run()
-  blocks = blocking.find_all(findings.faults, holders, jobs, retired)
+  blocks = blocking.find_all(findings.faults, holders, jobs, settings.retired)
   List.filled_by(findings.faults.size, at => {
     (entry, was) = (findings.faults[at], statuses[at])
-    stage = stages.find(entry.stage) else panic("a fault is in one of the stages")
+    stage = settings.stages.find(entry.stage) else panic("a fault is in one of the stages")
     uncovered_from = if was is none {
       blocking.uncovered_from(entry, stage, holders, jobs)
     } else {

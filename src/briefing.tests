@@ -1,17 +1,15 @@
 // Compares whole briefings with a slow model, which follows the wording of the rules. It takes the
 // faults from reports, which have a model of their own, and reads the rest from the sketch.
 import ./nights { date }
-import ./patterns { no_patterns }
-import ./retired { none_retired }
-import ./sketches { Errors, Sketch, farm, message_of, retiring, stage_of }
+import ./retired { RetiredJobs, none_retired }
+import ./sketches { Errors, Sketch, farm, message_of, retiring, settings_with, stage_of }
 
 fn report_of(lines: [Text], retired: RetiredJobs) -> Report {
-  Report.of(farm(lines), Stages.parse("a,b,c"), 80, no_patterns, retired)
+  Report.of(farm(lines), settings_with(retired: retired))
 }
 
 fn briefing_of(lines: [Text], since: Int, retired: RetiredJobs = none_retired) -> Briefing {
-  (findings, stages) = (report_of(lines, retired), Stages.parse("a,b,c"))
-  Briefing.of(findings, date(since), farm(lines), stages, 80, no_patterns, retired)
+  Briefing.of(report_of(lines, retired), date(since), farm(lines), settings_with(retired: retired))
 }
 
 fn is_run(symbol: u8) -> Bool { symbol is not '-' | '!' }

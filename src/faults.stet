@@ -2,9 +2,9 @@
 // new fault.
 import ./jobs { Job, Stage }
 import ./nights { Night }
-import ./patterns { Patterns }
+import ./settings { Settings }
 import ./sightings { Sighting, Slot, Spell, failed_runs, is_history, mentions, spells_are_apart }
-import ./symptoms { Similarity }
+import ./symptoms
 
 // The history is in order of night and then of job.
 pub type Fault { pub readonly symptom: Size, pub readonly history: List<Sighting> }
@@ -17,7 +17,7 @@ pub fn Fault.first_seen(self) -> Night { @history[0].night }
 pub fn Fault.last_seen(self) -> Night { @history[@history.size - 1].night }
 
 // Returns the faults in order of the night, the stage and the job in which they were first seen.
-pub fn find_all(jobs: [Job], similarity: Similarity, ignored: Patterns) -> List<Fault> {
+pub fn find_all(jobs: [Job], settings: Settings) -> List<Fault> {
   // Every failed run is in exactly one fault's history, once, and no other run is in any.
   claim every slot: Slot {
     result.sum(fault => mentions(fault.history, slot)) == failed_runs(jobs, slot)
@@ -31,7 +31,7 @@ pub fn find_all(jobs: [Job], similarity: Similarity, ignored: Patterns) -> List<
     sightings.true_spells_are_apart(fault.history, jobs)
   }
 
-  groups = symptoms.group(sightings.find_all(jobs), jobs, similarity, ignored)
+  groups = symptoms.group(sightings.find_all(jobs), jobs, settings.similarity, settings.ignored)
   var found = List<Fault>()
   for symptom, group in groups {
     invariant every slot: Slot {

@@ -1,11 +1,10 @@
-import ./patterns { no_patterns }
-import ./sketches { farm }
+import ./sketches { farm, settings_with }
 
 // Redraws a sketch, with each failed run replaced by the number of its fault.
 fn numbered(sketch: Str) -> Text {
   lines: List<Text> = sketch.words().map(line => "{line}")
   var cells = lines.map(line => line.char_list().map(symbol => "{symbol}"))
-  for position, fault in find_all(farm(lines), 80, no_patterns) {
+  for position, fault in find_all(farm(lines), settings_with()) {
     for sighting in fault.history { cells[sighting.job][sighting.night] = "{position + 1}" }
   }
 

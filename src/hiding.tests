@@ -1,11 +1,10 @@
-import ./patterns { no_patterns }
-import ./sketches { farm }
+import ./sketches { farm, settings_with }
 
 // Lists the covers, as in "1<2@3" when fault 1 was hidden behind fault 2 on night 3. A question
 // mark follows one that isn't certain.
 fn listed(lines: [Text]) -> Text {
   var words = List<Text>()
-  for hidden, covers in find_all(faults.find_all(farm(lines), 80, no_patterns)) {
+  for hidden, covers in find_all(faults.find_all(farm(lines), settings_with())) {
     for cover in covers {
       doubt = if cover.is_certain { "" } else { "?" }
       words.push("{hidden + 1}<{cover.stop.fault + 1}@{cover.stop.night}{doubt}")

@@ -1,9 +1,8 @@
-import ./patterns { no_patterns }
-import ./sketches { farm }
+import ./sketches { farm, settings_with }
 
 // The first fault in the second stage.
 fn fault_b(lines: [Text]) -> Fault {
-  found = faults.find_all(farm(lines), 80, no_patterns)
+  found = faults.find_all(farm(lines), settings_with())
   found.first_where(fault => fault.stage() == 1) else panic("the sketch has no b")
 }
 

@@ -10,6 +10,7 @@ import ./patterns { Patterns }
 import ./report { Report }
 import ./results { Results }
 import ./retired { RetiredJobs }
+import ./settings { Settings, default_similarity }
 import ./stages { Stages }
 import ./symptoms { Similarity }
 import ./text_briefing
@@ -18,13 +19,14 @@ import ./text_report
 // Turns nightly test results into the lifetimes of separate faults. The results are CSV, with the
 // columns night, job, status (passed, failed, skipped or blocked), stage and message.
 data Options {
-  files: List<cli.File>,        // the results, or standard input if there are none
-  stages: Text,                 // the stages in order, as in fetch,build,test
-  similarity: Similarity = 80,  // the share of their words that similar messages have in common
-  ignore: List<cli.AnyText>,    // names to ignore in messages, as in 'runner-*,cet' (* is any text)
-  retired: List<cli.AnyText>,   // jobs that will never run again, as in arm-7,mips
-  since: Date?,                 // print a briefing: what to mend, and what changed after this date
-  json: Bool,                   // print JSON, which lists every failed run
+  files: List<cli.File>,  // the results, or standard input if there are none
+  stages: Text,           // the stages in order, as in fetch,build,test
+  // the share of their words that similar messages have in common
+  similarity: Similarity = default_similarity,
+  ignore: List<cli.AnyText>,   // names to ignore in messages, as in 'runner-*,cet' (* is any text)
+  retired: List<cli.AnyText>,  // jobs that will never run again, as in arm-7,mips
+  since: Date?,                // print a briefing: what to mend, and what changed after this date
+  json: Bool,                  // print JSON, which lists every failed run
 }
 
 Options is cli.Cli {
@@ -36,23 +38,22 @@ Options is cli.Cli {
   since as "--since NIGHT"
 }
 
+fn Options.settings(self) -> Settings {
+  Settings {
+    stages: Stages.parse(@stages),
+    similarity: @similarity,
+    ignored: Patterns.parse(@ignore.map(list => list.text())),
+    retired: RetiredJobs.parse(@retired.map(list => list.text())),
+  }
+}
+
 const exit_bad_results: u8 = 1
 const exit_unreadable: u8 = 2
 const exit_output_lost: u8 = 3
 
 fn main() -> u8 {
   options = cli.read<Options>("faults") catch e { return cli.report(e) }
-  stages = Stages.parse(options.stages) catch e {
-    return cli.report(cli.invalid("faults", e.message))
-  }
-
-  ignored = Patterns.parse(options.ignore.map(list => list.text())) catch e {
-    return cli.report(cli.invalid("faults", e.message))
-  }
-
-  retired = RetiredJobs.parse(options.retired.map(list => list.text())) catch e {
-    return cli.report(cli.invalid("faults", e.message))
-  }
+  settings = options.settings() catch e { return cli.report(cli.invalid("faults", e.message)) }
 
   var results = Results()
   sources: List<cli.File?> = if options.files.is_empty() {
@@ -68,15 +69,15 @@ fn main() -> u8 {
     }
 
     // A crash can leave any bytes in its message, and that run still counts.
-    results.add_csv(bytes.utf8_lossy(), stages) catch e {
+    results.add_csv(bytes.utf8_lossy(), settings.stages) catch e {
       reason: Text = "{e}"
       return io.report(exit_bad_results, "faults: {name}: {system.unquoted_line(reason)}")
     }
   }
 
-  output = match take examine(results, stages, ignored, retired, options) {
+  output = match take examine(results, settings, options.since) {
     (findings, none) if options.json => "{json.encode(findings)}\n"
-    (findings, none) => text_report.render(findings, ignored)
+    (findings, none) => text_report.render(findings, settings.ignored)
     (findings, some(brief)) if options.json =>
       "{json.encode(BriefedReport { findings: format.Flat(findings), briefing: brief })}\n"
     (findings, some(brief)) => text_briefing.render(brief, findings)
@@ -90,16 +91,9 @@ fn main() -> u8 {
 }
 
 // The runs are freed when this returns, which leaves room for the output.
-fn examine(
-  take results: Results,
-  stages: Stages,
-  ignored: Patterns,
-  retired: RetiredJobs,
-  options: Options,
-) -> (Report, Briefing?) {
+fn examine(take results: Results, settings: Settings, since: Date?) -> (Report, Briefing?) {
   jobs = results.into_jobs()
-  findings = Report.of(jobs, stages, options.similarity, ignored, retired)
-  since = options.since else return (findings, none)
-  brief = Briefing.of(findings, since, jobs, stages, options.similarity, ignored, retired)
+  findings = Report.of(jobs, settings)
+  brief = since.map(night => Briefing.of(findings, night, jobs, settings))
   (findings, brief)
 }

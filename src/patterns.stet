@@ -2,24 +2,18 @@
 import glob
 import unicode
 import ./letters { is_name_char, leading_name }
+import ./settings { InvalidSetting }
 
 // Each pattern is folded to one case.
 pub type Patterns { folded: List<Text> }
-
-pub table InvalidPattern | message: LogLine {
-  empty                  | "--ignore has an empty pattern"
-  bad_character          | "--ignore takes only letters, digits and _ - . * in a pattern"
-}
 
 // Reads any number of lists such as "runner-*, cet".
 pub fn Patterns.parse(lists: [Text]) -> Patterns {
   var folded = List<Text>()
   for list in lists {
     for pattern in list.split(',').map(piece => piece.trim()) {
-      if pattern.is_empty() { fail InvalidPattern.empty }
-      if not pattern.chars.all(c => c == '*' or is_name_char(c)) {
-        fail InvalidPattern.bad_character
-      }
+      if pattern.is_empty() { fail InvalidSetting.empty_pattern }
+      if not pattern.chars.all(c => c == '*' or is_name_char(c)) { fail InvalidSetting.bad_pattern }
 
       folded.push(fold_case(pattern))
     }

@@ -36,11 +36,11 @@ test "spaces around a pattern are dropped, and every list counts" {
   expect Patterns.parse([" a , b", "c "]).blank_out("a/b/c/d") == " / / /d"
 }
 
-expect Patterns.parse([each("", " ", "a,", ",a", "a, ,b")]) fails :empty
+expect Patterns.parse([each("", " ", "a,", ",a", "a, ,b")]) fails :empty_pattern
 
 expect Patterns.parse([
   "a,{each("/var/*", "a b", "a?", "a\\b", "[ab]", "a:b", "‘a’")}",
-]) fails :bad_character
+]) fails :bad_pattern
 
 table Symbol | char: Char {
   small      | 'é'

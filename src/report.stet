@@ -8,11 +8,10 @@ import ./hiding { Cover, Stop }
 import ./jobs { Job, are_in_name_order, is_evidence }
 import ./lifetimes { Bounds, Status }
 import ./nights { date }
-import ./patterns { Patterns }
 import ./retired { RetiredJobs }
+import ./settings { Settings }
 import ./sightings { Sighting, Slot, failed_runs, mentions }
 import ./stages { Stages }
-import ./symptoms { Similarity }
 
 pub data Report { jobs: Int, runs: Int, faults: List<Entry> }
 pub Report is Json
@@ -52,13 +51,7 @@ pub data Hiding {
 
 pub data FailedRun { night: Date, job: Text, message: Text }
 
-pub fn Report.of(
-  jobs: [Job],
-  stages: Stages,
-  similarity: Similarity,
-  ignored: Patterns,
-  retired: RetiredJobs,
-) -> Report {
+pub fn Report.of(jobs: [Job], settings: Settings) -> Report {
   proved require are_in_name_order(jobs)
 
   // Every failed run is listed exactly once, and nothing else is listed.
@@ -68,15 +61,17 @@ pub fn Report.of(
     }
   }
 
-  claim every entry in result.faults { entry.has_true_history(entry.stage_in(stages), jobs) }
+  claim every entry in result.faults {
+    entry.has_true_history(entry.stage_in(settings.stages), jobs)
+  }
 
   // An entry's nights, status and jobs are exactly those that the runs of its jobs call for.
   claim every entry in result.faults {
-    stage = entry.stage_in(stages)
+    stage = entry.stage_in(settings.stages)
     entry.has_true_possible_nights(stage, jobs)
       and entry.has_true_likely_nights(stage, jobs)
-      and entry.has_true_status(stage, jobs, retired)
-      and entry.has_true_jobs(stage, jobs, retired)
+      and entry.has_true_status(stage, jobs, settings.retired)
+      and entry.has_true_jobs(stage, jobs, settings.retired)
   }
 
   // Nobody is sent to mend a fault that no run could cure, or told to drop one that a run could.
@@ -89,17 +84,17 @@ pub fn Report.of(
   // Every hiding is real, and none is missed.
   claim every entry in result.faults {
     every listed in entry.hidden_behind {
-      any hider in result.faults { listed.is_true(hider, entry, jobs, stages) }
+      any hider in result.faults { listed.is_true(hider, entry, jobs, settings.stages) }
     }
   }
 
   claim every entry in result.faults {
     every hider in result.faults {
-      hider.id == entry.id or entry.misses_no_hiding_by(hider, result.faults, jobs, stages)
+      hider.id == entry.id or entry.misses_no_hiding_by(hider, result.faults, jobs, settings.stages)
     }
   }
 
-  found = faults.find_all(jobs, similarity, ignored)
+  found = faults.find_all(jobs, settings)
   covers = hiding.find_all(found)
   links = find_links(found, covers)
 
@@ -113,12 +108,14 @@ pub fn Report.of(
     }
 
     // The lemmas about hidings, below, start from these two.
-    invariant show_faults(entries, found[..at], jobs, stages)
+    invariant show_faults(entries, found[..at], jobs, settings.stages)
     invariant every i in 0..at {
       lists_covers(entries[i].hidden_behind, covers[i], found[i].stage(), jobs)
     }
 
-    entries.push(describe(at, fault, covers[at], links[at], jobs, stages, retired))
+    entries.push(
+      describe(at, fault, covers[at], links[at], jobs, settings.stages, settings.retired)
+    )
   }
 
   prove every job in 0..jobs.size {
@@ -135,20 +132,20 @@ pub fn Report.of(
 
   prove every hidden, entry in entries {
     every listed in entry.hidden_behind {
-      any hider in entries { listed.is_true(hider, entry, jobs, stages) }
+      any hider in entries { listed.is_true(hider, entry, jobs, settings.stages) }
     }
   } by {
-    a_hiding_is_true(listed, hidden, covers[hidden], entries, found, jobs, stages)
+    a_hiding_is_true(listed, hidden, covers[hidden], entries, found, jobs, settings.stages)
   }
 
   prove every hidden in 0..found.size {
     every hider in 0..found.size {
       if hider != hidden {
-        entries[hidden].misses_no_hiding_by(entries[hider], entries, jobs, stages)
+        entries[hidden].misses_no_hiding_by(entries[hider], entries, jobs, settings.stages)
       }
     }
   } by {
-    no_hiding_is_missed(hider, hidden, covers[hidden], entries, found, jobs, stages)
+    no_hiding_is_missed(hider, hidden, covers[hidden], entries, found, jobs, settings.stages)
   }
 
   Report { jobs: jobs.size, runs: jobs.sum(job => job.runs.size), faults: entries }

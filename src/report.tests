@@ -1,12 +1,8 @@
 // Compares whole reports with a slow model, which reads a sketch directly.
 import random
 import ./briefing { Briefing }
-import ./patterns { no_patterns }
 import ./results { Results }
-import ./retired { none_retired }
-import ./sketches { Errors, Sketch, farm, message_of, retiring, stage_of }
-
-const stage_names = "a,b,c"
+import ./sketches { Errors, Sketch, farm, message_of, retiring, settings_with, stage_of }
 
 fn stage_name(symbol: u8) -> Str { ["a", "b", "c"][stage_of(symbol)] }
 
@@ -201,8 +197,7 @@ fn model_entry(
 
 // Whole entries are compared, so that a new field can't be left out.
 fn check_against_model(lines: [Text], is_retired: [Bool; 3] = [false; 3]) {
-  findings =
-    Report.of(farm(lines), Stages.parse(stage_names), 80, no_patterns, retiring(is_retired))
+  findings = Report.of(farm(lines), settings_with(retired: retiring(is_retired)))
   expect findings.jobs == lines.size and findings.runs == cells_of(lines).size
 
   histories = model_faults(lines)
@@ -234,9 +229,9 @@ test "retiring jobs changes only the awaited jobs and the status" (
   sketch: Sketch,
   is_retired: [Bool; 3],
 ) {
-  (jobs, stages) = (farm(sketch.lines(each(Errors.all))), Stages.parse(stage_names))
-  before = Report.of(jobs, stages, 80, no_patterns, none_retired)
-  var after = Report.of(jobs, stages, 80, no_patterns, retiring(is_retired))
+  jobs = farm(sketch.lines(each(Errors.all)))
+  before = Report.of(jobs, settings_with())
+  var after = Report.of(jobs, settings_with(retired: retiring(is_retired)))
   for at, entry in before.faults {
     edit changed = after.faults[at]
     is_over = changed.awaiting.is_empty() and entry.status != :fixed
@@ -269,7 +264,7 @@ fn csv_of(cells: [Cell]) -> Text {
 
 // The first `cut` rows go in one file, and the rest in another.
 fn jobs_from_csv(cells: [Cell], cut: Int) -> List<Job> {
-  stages = Stages.parse(stage_names)
+  stages = settings_with().stages
   var results = Results()
   results.add_csv(csv_of(cells[..cut]), stages)
   results.add_csv(csv_of(cells[cut..]), stages)
@@ -277,13 +272,7 @@ fn jobs_from_csv(cells: [Cell], cut: Int) -> List<Job> {
 }
 
 fn faults_from_csv(cells: [Cell], cut: Int = 0) -> List<Entry> {
-  Report.of(
-    jobs_from_csv(cells, cut),
-    Stages.parse(stage_names),
-    80,
-    no_patterns,
-    none_retired,
-  ).faults
+  Report.of(jobs_from_csv(cells, cut), settings_with()).faults
 }
 
 test "leaving out the skipped and blocked runs changes no fault" (sketch: Sketch) {
@@ -300,16 +289,8 @@ test "the order of the rows and files changes no fault" (sketch: Sketch, seed: u
 }
 
 fn briefing_from_csv(cells: [Cell], since: Int, cut: Int = 0) -> Briefing {
-  (jobs, stages) = (jobs_from_csv(cells, cut), Stages.parse(stage_names))
-  Briefing.of(
-    Report.of(jobs, stages, 80, no_patterns, none_retired),
-    date(since),
-    jobs,
-    stages,
-    80,
-    no_patterns,
-    none_retired,
-  )
+  jobs = jobs_from_csv(cells, cut)
+  Briefing.of(Report.of(jobs, settings_with()), date(since), jobs, settings_with())
 }
 
 test "skipped and blocked rows, and the order of rows, change no briefing" (
@@ -339,24 +320,17 @@ test "the night and then the job's name decide which similar error is first, in 
 
 test "a fault stays open if the only error since it was last seen isn't listed as hiding it" {
   (line, status) = each(("b-B", Status.hidden), ("baB", Status.open))
-  expect Report.of(
-    farm([line, "-b-"]),
-    Stages.parse(stage_names),
-    80,
-    no_patterns,
-    none_retired,
-  ).faults[0].status == status
+  expect Report.of(farm([line, "-b-"]), settings_with()).faults[0].status == status
 }
 
 test "the first and last dates that can be written are ordinary nights" {
-  stages = Stages.parse(stage_names)
+  stages = settings_with().stages
   var results = Results()
   results.add_csv(
     "night,job,status,stage,message\n0000-01-01,api,passed,,\n2027-03-01,api,failed,a,\n9999-12-31,api,passed,,\n",
     stages,
   )
-  possible =
-    Report.of(results.into_jobs(), stages, 80, no_patterns, none_retired).faults[0].possible
+  possible = Report.of(results.into_jobs(), settings_with()).faults[0].possible
   expect possible.first_night.earliest == Date.of(0, 1, 2)
   expect possible.last_night.latest == Date.of(9999, 12, 30)
 }

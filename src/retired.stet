@@ -1,17 +1,14 @@
 // The jobs that a farm says will never run again.
+import ./settings { InvalidSetting }
 
 pub type RetiredJobs { names: Set<Text> }
-
-pub table InvalidRetiredJobs | message: LogLine {
-  empty                      | "--retired has an empty name"
-}
 
 // Reads any number of lists such as "arm-7, mips".
 pub fn RetiredJobs.parse(lists: [Text]) -> RetiredJobs {
   var names = Set<Text>()
   for list in lists {
     for name in list.split(',') {
-      if name.is_blank() { fail InvalidRetiredJobs.empty }
+      if name.is_blank() { fail InvalidSetting.empty_job }
       _ = names.add(name.trim())
     }
   }
@@ -29,4 +26,4 @@ test "every list counts, and a name has to match exactly" {
   expect not retired.has(each("Mips", "mip", "mips64", "arm", "unit", ""))
 }
 
-expect RetiredJobs.parse(["a", each("", " ", "b,", ",b", "b, ,c")]) fails :empty
+expect RetiredJobs.parse(["a", each("", " ", "b,", ",b", "b, ,c")]) fails :empty_job

@@ -3,7 +3,9 @@
 // c are an error in the first, second or third stage, and a capital is another error in that stage.
 // x, y and z are more errors in the second stage. y is similar to both, but x isn't similar to z.
 import ./jobs { Job, Outcome, Run, Stage }
-import ./retired { RetiredJobs }
+import ./retired { RetiredJobs, none_retired }
+import ./settings { Settings }
+import ./stages { Stages }
 
 // These two take the symbol of an error.
 pub fn stage_of(symbol: u8) -> Stage {
@@ -37,6 +39,11 @@ pub fn farm(lines: [Text]) -> List<Job> {
   }
 
   drawn
+}
+
+// The usual settings, with the three stages that a sketch has.
+pub fn settings_with(stage_names: Str = "a,b,c", retired: RetiredJobs = none_retired) -> Settings {
+  Settings { stages: Stages.parse(stage_names), retired }
 }
 
 // Retires the jobs whose lines are marked true.

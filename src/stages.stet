@@ -1,22 +1,18 @@
 // The order of the stages. A job may leave some out, but runs the rest in this order.
 import ./jobs { Stage }
+import ./settings { InvalidSetting }
 
 pub type Stages { names: List<Text> }
   claim every i in 0..@names.size {
     every j in 0..i { @names[j] != @names[i] }
   }
 
-pub table InvalidStages | message: LogLine {
-  blank                 | "--stages has a blank name"
-  repeated              | "--stages names a stage twice"
-}
-
 // Reads a list such as "fetch,build,test".
 pub fn Stages.parse(list: Str) -> Stages {
   var names = List<Text>()
   for name in list.split(',') {
-    if name.is_blank() { fail InvalidStages.blank }
-    if names.has(name.trim()) { fail InvalidStages.repeated }
+    if name.is_blank() { fail InvalidSetting.blank_stage }
+    if names.has(name.trim()) { fail InvalidSetting.repeated_stage }
     names.push(name.trim())
   }
 
@@ -37,5 +33,5 @@ test "stages are numbered in the order that they're listed" {
   expect stages.find("Build") is none
 }
 
-expect Stages.parse(each("", "a,", "a, ,b")) fails :blank
-expect Stages.parse("a,b, a") fails :repeated
+expect Stages.parse(each("", "a,", "a, ,b")) fails :blank_stage
+expect Stages.parse("a,b, a") fails :repeated_stage

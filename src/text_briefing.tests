@@ -1,14 +1,12 @@
 import ./jobs { Job, Run }
 import ./nights { date }
 import ./patterns { no_patterns }
-import ./retired { none_retired }
-import ./sketches { Sketch, farm }
-import ./stages { Stages }
+import ./sketches { Sketch, farm, settings_with }
 
 fn rendered(jobs: [Job], since: Int, stage_names: Str = "fetch,build,test") -> Text {
-  stages = Stages.parse(stage_names)
-  findings = Report.of(jobs, stages, 80, no_patterns, none_retired)
-  render(Briefing.of(findings, date(since), jobs, stages, 80, no_patterns, none_retired), findings)
+  settings = settings_with(stage_names)
+  findings = Report.of(jobs, settings)
+  render(Briefing.of(findings, date(since), jobs, settings), findings)
 }
 
 test "every part of the news comes in its order" {
@@ -60,10 +58,10 @@ test "each entry has the report's own heading, seen and first night lines" (
   sketch: Sketch,
   since: u8,
 ) {
-  (jobs, stages) = (farm(sketch.lines()), Stages.parse("fetch,build,test"))
-  findings = Report.of(jobs, stages, 80, no_patterns, none_retired)
+  (jobs, settings) = (farm(sketch.lines()), settings_with("fetch,build,test"))
+  findings = Report.of(jobs, settings)
   paragraphs = text_report.render(findings, no_patterns).split_text("\n\n").list()
-  brief = Briefing.of(findings, date(since % 8), jobs, stages, 80, no_patterns, none_retired)
+  brief = Briefing.of(findings, date(since % 8), jobs, settings)
 
   var expected = List<Str>()
   for news in brief.to_mend + brief.cured {

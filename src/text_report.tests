@@ -1,14 +1,9 @@
 import ./jobs { Job, Run }
 import ./patterns { no_patterns }
-import ./retired { none_retired }
-import ./sketches { Sketch, farm }
-import ./stages { Stages }
+import ./sketches { Sketch, farm, settings_with }
 
 fn rendered(jobs: [Job]) -> Text {
-  render(
-    Report.of(jobs, Stages.parse("fetch,build,test"), 80, no_patterns, none_retired),
-    no_patterns,
-  )
+  render(Report.of(jobs, settings_with("fetch,build,test")), no_patterns)
 }
 
 // The report on a job that fails with each message in turn.
@@ -134,8 +129,7 @@ fn check_hidings(shown: [Text], hidings: [Hiding]) {
 }
 
 test "the text reads back as the report that it was made from" (sketch: Sketch) {
-  findings =
-    Report.of(farm(sketch.lines()), Stages.parse("fetch,build,test"), 80, no_patterns, none_retired)
+  findings = Report.of(farm(sketch.lines()), settings_with("fetch,build,test"))
   text = render(findings, no_patterns)
   paragraphs = text.split_text("\n\n").list()
   expect paragraphs.size == 1 + findings.faults.size

@@ -1,10 +1,9 @@
 // Runs the command on results that are in several files, invalid, damaged or not in UTF-8.
 import server/scenarios { CommandResult, run_command, write_file }
 import /src/main { header, late, with_tool }
-import /src/patterns { no_patterns }
 import /src/report { Report }
 import /src/results { Results }
-import /src/retired { none_retired }
+import /src/settings { Settings }
 import /src/stages { Stages }
 
 // The first job fails, and the second passes on the next night.
@@ -121,7 +120,7 @@ test "damaged results are refused or reported, with no panic" (position: u16, ne
   stages = Stages.parse("build,test")
   var results = Results()
   results.add_csv(input.utf8_lossy(), stages) catch _ { return }
-  expect Report.of(results.into_jobs(), stages, 80, no_patterns, none_retired).faults.size <= 1
+  expect Report.of(results.into_jobs(), Settings { stages }).faults.size <= 1
 }
 
 test "a job's name that isn't UTF-8 is refused" with scenarios {
