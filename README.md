@@ -258,7 +258,7 @@ Proved of the grouping, which sorts errors into groups before each group is divi
 - When two messages' words are compared, the percentage is applied exactly.
 - The order of the patterns can't change whether a name matches.
 
-Proved of the briefing (the claims are on `Briefing.of`, and
+Proved of the briefing (the claims are on `BriefedReport.of`, and
 [src/briefing_rules.stet](src/briefing_rules.stet) defines their terms):
 
 - Each of the report's faults is in exactly one section, or else is counted as left out.

@@ -41,45 +41,51 @@ pub type Change = new | back | unchanged | changed
 // An error's faults that aren't to mend, with the stage and first message of the latest of them.
 pub data FlakyError { stage: Text, message: Text, latest: Text, faults: List<Text> }
 
-// The report's usual JSON object, with one more field.
+// A report and its briefing. In JSON it's the report's usual object, with one more field.
 pub data BriefedReport { findings: format.Flat<Report>, briefing: Briefing }
 pub BriefedReport is Json
 
-// `findings` is the report that the last two arguments give.
-pub fn Briefing.of(findings: Report, since: Date, jobs: [Job], settings: Settings) -> Briefing {
+pub fn BriefedReport.faults(self) -> [Entry] { @findings.value.faults }
+
+pub fn BriefedReport.of(jobs: [Job], settings: Settings, since: Date) -> BriefedReport {
   proved require are_in_name_order(jobs)
+  claim identical(result.findings.value, Report.of(jobs, settings))
 
   // Every fault is accounted for exactly once, and nothing else is.
-  claim every id: Text { result.times_listed(id) == times_in(findings.faults, id) }
+  claim every id: Text {
+    result.briefing.times_listed(id) == times_in(result.faults(), id)
+  }
 
   // The faults to mend are just the open and hidden ones, so none of those is anywhere else.
   claim every id: Text {
-    result.to_mend.any(news => news.fault == id)
-      == any entry in findings.faults { entry.id == id and needs_mending(entry) }
+    result.briefing.to_mend.any(news => news.fault == id)
+      == any entry in result.faults() { entry.id == id and needs_mending(entry) }
   }
 
   // Retiring a job never passes for a cure.
-  claim every news in result.cured {
-    any entry in findings.faults { entry.id == news.fault and shows_a_cure(entry) }
+  claim every news in result.briefing.cured {
+    any entry in result.faults() { entry.id == news.fault and shows_a_cure(entry) }
   }
 
   // No fault stops a retired job.
-  claim every news in result.to_mend + result.cured + result.closed {
+  claim every news in result.briefing.to_mend + result.briefing.cured + result.briefing.closed {
     every name in news.stops { not settings.retired.has(name) }
   }
 
   // A fault is left out only if the reader already knows all about it.
-  claim every id in result.left_out {
-    any entry in findings.faults {
+  claim every id in result.briefing.left_out {
+    any entry in result.faults() {
       entry.id == id and is_old_news(entry, since, Report.of(up_to(jobs, since), settings))
     }
   }
 
+  findings = Report.of(jobs, settings)
   earlier = Report.of(up_to(jobs, since), settings)
   errors = flakiness.flaky_errors(findings.faults, jobs)
   statuses = earlier_statuses(findings, earlier, since)
   all_news = gather_news(findings, statuses, errors, jobs, settings)
-  arrange(findings.faults, all_news, errors, since)
+  briefing = arrange(findings.faults, all_news, errors, since)
+  BriefedReport { findings: format.Flat(findings), briefing }
 }
 
 fn arrange(faults: [Entry], all_news: [News], errors: [Size?], since: Date) -> Briefing {

@@ -9,7 +9,7 @@ fn report_of(lines: [Text], retired: RetiredJobs) -> Report {
 }
 
 fn briefing_of(lines: [Text], since: Int, retired: RetiredJobs = none_retired) -> Briefing {
-  Briefing.of(report_of(lines, retired), date(since), farm(lines), settings_with(retired: retired))
+  BriefedReport.of(farm(lines), settings_with(retired: retired), date(since)).briefing
 }
 
 fn is_run(symbol: u8) -> Bool { symbol is not '-' | '!' }

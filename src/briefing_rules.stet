@@ -1,4 +1,4 @@
-// What the claims on `Briefing.of` mean. These use none of the code that works out a briefing.
+// What the claims on `BriefedReport.of` mean. These use none of the code that works out a briefing.
 part of briefing
 
 spec fn Briefing.times_listed(self, id: Str) -> Int {

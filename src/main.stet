@@ -1,11 +1,10 @@
 // faults --stages NAMES [FILE...]
 import cli
-import format
 import io
 import json
 import system
 import time { Date }
-import ./briefing { BriefedReport, Briefing }
+import ./briefing { BriefedReport }
 import ./patterns { Patterns }
 import ./report { Report }
 import ./results { Results }
@@ -75,14 +74,7 @@ fn main() -> u8 {
     }
   }
 
-  output = match take examine(results, settings, options.since) {
-    (findings, none) if options.json => "{json.encode(findings)}\n"
-    (findings, none) => text_report.render(findings, settings.ignored)
-    (findings, some(brief)) if options.json =>
-      "{json.encode(BriefedReport { findings: format.Flat(findings), briefing: brief })}\n"
-    (findings, some(brief)) => text_briefing.render(brief, findings)
-  }
-
+  output = render(results, settings, options.since, as_json: options.json)
   io.with_stdout(print => print(output)) catch e {
     return io.report(exit_output_lost, "faults: the output is incomplete: {e}")
   }
@@ -90,10 +82,13 @@ fn main() -> u8 {
   0
 }
 
-// The runs are freed when this returns, which leaves room for the output.
-fn examine(take results: Results, settings: Settings, since: Date?) -> (Report, Briefing?) {
-  jobs = results.into_jobs()
-  findings = Report.of(jobs, settings)
-  brief = since.map(night => Briefing.of(findings, night, jobs, settings))
-  (findings, brief)
+// The runs are freed once they've been examined, which leaves room for the output.
+fn render(take results: Results, settings: Settings, since: Date?, as_json: Bool) -> Text {
+  if since is some(night) {
+    briefed = BriefedReport.of(results.into_jobs(), settings, night)
+    return if as_json { "{json.encode(briefed)}\n" } else { text_briefing.render(briefed) }
+  }
+
+  findings = Report.of(results.into_jobs(), settings)
+  if as_json { "{json.encode(findings)}\n" } else { text_report.render(findings, settings.ignored) }
 }

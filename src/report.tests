@@ -1,6 +1,6 @@
 // Compares whole reports with a slow model, which reads a sketch directly.
 import random
-import ./briefing { Briefing }
+import ./briefing { BriefedReport, Briefing }
 import ./results { Results }
 import ./sketches { Errors, Sketch, farm, message_of, retiring, settings_with, stage_of }
 
@@ -289,8 +289,7 @@ test "the order of the rows and files changes no fault" (sketch: Sketch, seed: u
 }
 
 fn briefing_from_csv(cells: [Cell], since: Int, cut: Int = 0) -> Briefing {
-  jobs = jobs_from_csv(cells, cut)
-  Briefing.of(Report.of(jobs, settings_with()), date(since), jobs, settings_with())
+  BriefedReport.of(jobs_from_csv(cells, cut), settings_with(), date(since)).briefing
 }
 
 test "skipped and blocked rows, and the order of rows, change no briefing" (

@@ -1,15 +1,16 @@
 // Lays out a briefing for a person to read, with some of the report's own lines.
 import printf
-import ./briefing { Briefing, FlakyError, News }
-import ./report { Report, position_of }
+import ./briefing { BriefedReport, Briefing, FlakyError, News }
+import ./report { Entry, position_of }
 import ./text_report { field, first_night_line, heading, one_line, seen_line, short_list }
 
-pub fn render(brief: Briefing, findings: Report) -> Text {
+pub fn render(briefed: BriefedReport) -> Text {
+  brief = briefed.briefing
   "{summary(brief)}\n"
-    + section("To mend", brief.to_mend.flat_map(news => entry_lines(news, findings)))
+    + section("To mend", brief.to_mend.flat_map(news => entry_lines(news, briefed.faults())))
     + section("Flaky", brief.flaky.map(flaky_line))
-    + section("Cured", brief.cured.flat_map(news => entry_lines(news, findings)))
-    + section("Closed", brief.closed.flat_map(news => entry_lines(news, findings)))
+    + section("Cured", brief.cured.flat_map(news => entry_lines(news, briefed.faults())))
+    + section("Closed", brief.closed.flat_map(news => entry_lines(news, briefed.faults())))
 }
 
 fn summary(brief: Briefing) -> Text {
@@ -37,8 +38,8 @@ fn flaky_line(error: FlakyError) -> Text {
   "{error.stage}: {one_line(error.message)} ({count}, latest {error.latest})"
 }
 
-fn entry_lines(news: News, findings: Report) -> List<Text> {
-  entry = findings.faults[position_of(news.fault)]
+fn entry_lines(news: News, faults: [Entry]) -> List<Text> {
+  entry = faults[position_of(news.fault)]
   [heading(entry), seen_line(entry), first_night_line(entry), field("news", news_text(news))]
 }
 

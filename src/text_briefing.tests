@@ -1,12 +1,11 @@
 import ./jobs { Job, Run }
 import ./nights { date }
 import ./patterns { no_patterns }
+import ./report { Report }
 import ./sketches { Sketch, farm, settings_with }
 
 fn rendered(jobs: [Job], since: Int, stage_names: Str = "fetch,build,test") -> Text {
-  settings = settings_with(stage_names)
-  findings = Report.of(jobs, settings)
-  render(Briefing.of(findings, date(since), jobs, settings), findings)
+  render(BriefedReport.of(jobs, settings_with(stage_names), date(since)))
 }
 
 test "every part of the news comes in its order" {
@@ -61,16 +60,16 @@ test "each entry has the report's own heading, seen and first night lines" (
   (jobs, settings) = (farm(sketch.lines()), settings_with("fetch,build,test"))
   findings = Report.of(jobs, settings)
   paragraphs = text_report.render(findings, no_patterns).split_text("\n\n").list()
-  brief = Briefing.of(findings, date(since % 8), jobs, settings)
+  briefed = BriefedReport.of(jobs, settings, date(since % 8))
 
   var expected = List<Str>()
-  for news in brief.to_mend + brief.cured {
+  for news in briefed.briefing.to_mend + briefed.briefing.cured {
     for paragraph in paragraphs.filter(each => each.starts_with("{news.fault} ")) {
       expected.append(paragraph.lines().filter(is_shared_line))
     }
   }
 
-  expect render(brief, findings).lines().filter(is_shared_line) == expected
+  expect render(briefed).lines().filter(is_shared_line) == expected
 }
 
 fn is_shared_line(line: Str) -> Bool {
