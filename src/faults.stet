@@ -2,12 +2,16 @@
 // new fault.
 import ./jobs { Job, Stage }
 import ./nights { Night }
+import ./phrases { Phrases, Phrasing }
 import ./settings { Settings }
 import ./sightings { Sighting, Slot, Spell, failed_runs, is_history, mentions, spells_are_apart }
 import ./symptoms
 
-// The history is in order of night and then of job.
-pub type Fault { pub readonly symptom: Size, pub readonly history: List<Sighting> }
+pub type Fault {
+  pub readonly symptom: Size,
+  pub readonly history: List<Sighting>,    // in order of night and then of job
+  pub readonly phrasings: List<Phrasing>,  // the first run of each phrase in the history
+}
   claim not @history.is_empty() and is_history(@history)
 
 pub fn Fault.stage(self) -> Stage { @history[0].stage }
@@ -31,7 +35,8 @@ pub fn find_all(jobs: [Job], settings: Settings) -> List<Fault> {
     sightings.true_spells_are_apart(fault.history, jobs)
   }
 
-  groups = symptoms.group(sightings.find_all(jobs), jobs, settings.similarity, settings.ignored)
+  phrases = Phrases.of(jobs, settings.ignored)
+  groups = symptoms.group(sightings.find_all(jobs), phrases, settings.similarity)
   var found = List<Fault>()
   for symptom, group in groups {
     invariant every slot: Slot {
@@ -39,14 +44,14 @@ pub fn find_all(jobs: [Job], settings: Settings) -> List<Fault> {
         == groups[..symptom].sum(each => mentions(each, slot))
     }
 
-    found.append(split_at_cures(symptom, group))
+    found.append(split_at_cures(symptom, group, phrases))
   }
 
   found.sort_by(fault => (fault.first_seen(), fault.stage(), fault.history[0].job))
   found
 }
 
-fn split_at_cures(symptom: Size, group: [Sighting]) -> List<Fault> {
+fn split_at_cures(symptom: Size, group: [Sighting], phrases: Phrases) -> List<Fault> {
   proved require is_history(group)
   claim every fault in result {
     every sighting in fault.history { group.has(sighting) }
@@ -69,7 +74,8 @@ fn split_at_cures(symptom: Size, group: [Sighting]) -> List<Fault> {
     is_last =
       end == group.size or (group[end].night != sighting.night and returns.has(group[end].night))
     if is_last {
-      found.push(Fault { symptom, history: group[start..end] })
+      history = group[start..end]
+      found.push(Fault { symptom, history, phrasings: phrases.phrasings_in(history) })
       start = end
     }
   }

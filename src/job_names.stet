@@ -3,17 +3,31 @@
 import unicode
 import ./letters { is_in_longer_word }
 
-// Removes the name wherever it isn't part of a longer word. The message has to be in lower case.
+// These two take a message in lower case.
+pub fn has_name(message: Str, job_name: Str) -> Bool {
+  find_name(message, unicode.lower(job_name), 0) is not none
+}
+
 pub fn without_name(message: Str, job_name: Str) -> Text {
   name = unicode.lower(job_name)
   var kept = "", start = 0
-  while not name.is_empty() and message[start..].find_bytes(name) is some(offset) {
-    found = start + offset
-    end = found + name.size
+  while find_name(message, name, start) is some(found) {
     kept.add(message[start..found])
-    kept.add(if is_in_longer_word(message, found, end) { name } else { " " })
-    start = end
+    kept.add(" ")
+    start = found + name.size
   }
 
   kept + message[start..]
+}
+
+// The next place where the name isn't part of a longer word.
+fn find_name(message: Str, name: Str, from: Int) -> Int? {
+  var start = from
+  while not name.is_empty() and message[start..].find_bytes(name) is some(offset) {
+    found = start + offset
+    start = found + name.size
+    if not is_in_longer_word(message, found, start) { return found }
+  }
+
+  none
 }

@@ -22,7 +22,7 @@ table Touch       | text: Str         | keeps_name: Bool {
 
 fn keeps_name(message: Str, job_name: Str) -> Bool {
   plain = PlainMessage.of(message, no_patterns)
-  plain.without_job_name(job_name).wording() == plain.wording()
+  plain.wording_in_job(job_name, keeps_name: false) == plain.wording()
 }
 
 test "a job's name is taken out of a path, and not out of a longer word" {

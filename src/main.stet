@@ -90,5 +90,5 @@ fn render(take results: Results, settings: Settings, since: Date?, as_json: Bool
   }
 
   findings = Report.of(results.into_jobs(), settings)
-  if as_json { "{json.encode(findings)}\n" } else { text_report.render(findings, settings.ignored) }
+  if as_json { "{json.encode(findings)}\n" } else { text_report.render(findings) }
 }

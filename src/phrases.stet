@@ -1,63 +1,82 @@
-// Decides whether a job's name is noise in its own error. In "cannot connect to db" it isn't, if
-// another job gives that error too.
+// Sorts the failed runs into phrases. A phrase is the errors in one stage that have just the same
+// words, with the jobs' names left in. That decides whether a job's name is noise in its own error:
+// in "cannot connect to db" it isn't, if another job gives that error too.
+import ./jobs { Job, Stage }
 import ./patterns { Patterns }
+import ./sightings { Sighting }
 import ./wording { PlainMessage, Wording }
 
-// A phrase is the errors in one stage that have just the same words, with the jobs' names left in.
-// Phrases are numbered from 0, and S is whatever tells the stages apart.
-pub type Phrases<S: Key + Copy + Owned> {
-  numbers: Map<(S, List<Text>), Size>,
-  witnesses: List<Witnesses>,
+// Phrases are numbered from 0, and jobs are given by their positions.
+pub type Phrases {
+  pub readonly jobs: [Job],
+  pub readonly ignored: read Patterns,
+  by_words: Map<(Stage, List<Text>), Size> = Map(),
+  by_run: List<List<Size?>> = [],  // for each job and each of its runs, or none if that didn't fail
+  witnesses: List<Witnesses> = [],
 }
 
 // The jobs that gave a phrase without naming themselves.
-type Witnesses = nobody | only(Text) | several
+type Witnesses = nobody | only(Size) | several
 
-pub fn Phrases.new() -> Phrases<S> { Phrases { numbers: Map(), witnesses: [] } }
+pub fn Phrases.of(jobs: [Job], ignored: Patterns) -> Phrases {
+  var phrases = Phrases { jobs, ignored }
+  for position, job in jobs {
+    var numbers: List<Size?> = List.filled(job.runs.size, none)
+    for at, run in job.runs {
+      :failed(stage, message) = run.outcome else continue
+      numbers[at] = phrases.add(position, stage, message)
+    }
 
-pub spec fn Phrases.number_of(self, stage: S, words: List<Text>) -> Size? {
-  @numbers.get((stage, words))
+    phrases.by_run.push(numbers)
+  }
+
+  phrases
 }
 
-// Notes a failed run, and returns the number of its phrase.
-pub fn Phrases.add(edit self, stage: S, message: Str, job_name: Str, ignored: Patterns) -> Size {
-  claim PlainMessage.of(message, ignored).wording() returns _
-    and @number_of(stage, PlainMessage.of(message, ignored).wording().words) == result
-
-  // No phrase is ever renumbered.
-  claim every key, number in old @numbers { @numbers.get(key) == number }
-
-  plain = PlainMessage.of(message, ignored)
-  phrase = @numbers.get_or_insert((stage, plain.wording().words), @witnesses.size)
+fn Phrases.add(edit self, job: Size, stage: Stage, message: Str) -> Size {
+  plain = PlainMessage.of(message, @ignored)
+  phrase = @by_words.get_or_insert((stage, plain.wording().words), @witnesses.size)
   if phrase == @witnesses.size { @witnesses.push(:nobody) }
-  if not plain.names_job(job_name) {
-    @witnesses[phrase] = if @has_other_witness(phrase, job_name) {
-      :several
-    } else {
-      :only(job_name)
-    }
+  if not plain.names_job(@jobs[job].name) {
+    @witnesses[phrase] = if @has_other_witness(phrase, job) { :several } else { :only(job) }
   }
 
   phrase
 }
 
-// The words by which a run of that phrase is compared. Every failed run has to be added first.
-pub fn Phrases.wording(
-  self,
-  phrase: Size,
-  message: Str,
-  job_name: Str,
-  ignored: Patterns,
-) -> Wording {
-  plain = PlainMessage.of(message, ignored)
-  if @has_other_witness(phrase, job_name) { return plain.wording() }
-  plain.without_job_name(job_name).wording()
-}
-
-fn Phrases.has_other_witness(self, phrase: Size, job_name: Str) -> Bool {
+fn Phrases.has_other_witness(self, phrase: Size, job: Size) -> Bool {
   match @witnesses[phrase] {
     :nobody => false
-    :only(witness) => witness != job_name
+    :only(witness) => witness != job
     :several => true
   }
+}
+
+pub fn Phrases.number_of(self, sighting: Sighting) -> Size {
+  @by_run[sighting.job][sighting.run] else panic("a sighting is of a failed run")
+}
+
+// The words by which that run is compared with others.
+pub fn Phrases.wording_of(self, sighting: Sighting) -> Wording {
+  plain = PlainMessage.of(sighting.message, @ignored)
+  plain.wording_in_job(@jobs[sighting.job].name, @keeps_name(sighting))
+}
+
+fn Phrases.keeps_name(self, sighting: Sighting) -> Bool {
+  @has_other_witness(@number_of(sighting), sighting.job)
+}
+
+// The first run of a phrase, as a position in a fault's history, and whether its job's name counts
+// as a word there.
+pub data Phrasing { at: Size, keeps_name: Bool }
+
+pub fn Phrases.phrasings_in(self, history: [Sighting]) -> List<Phrasing> {
+  var seen = Set<Size>(), phrasings = List<Phrasing>()
+  for at, sighting in history {
+    if seen.add(@number_of(sighting)) {
+      phrasings.push(Phrasing { at, keeps_name: @keeps_name(sighting) })
+    }
+  }
+
+  phrasings
 }

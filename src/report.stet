@@ -8,13 +8,16 @@ import ./hiding { Cover, Stop }
 import ./jobs { Job, are_in_name_order, is_evidence }
 import ./lifetimes { Bounds, Status }
 import ./nights { date }
+import ./patterns { Patterns, no_patterns }
+import ./phrases { Phrasing }
 import ./retired { RetiredJobs }
 import ./settings { Settings }
 import ./sightings { Sighting, Slot, failed_runs, mentions }
 import ./stages { Stages }
+import ./wording { PlainMessage }
 
-pub data Report { jobs: Int, runs: Int, faults: List<Entry> }
-pub Report is Json
+pub data Report { jobs: Int, runs: Int, faults: List<Entry>, ignored: Patterns = no_patterns }
+pub Report is Json { skip ignored }
 
 pub data Entry {
   id: Text,
@@ -28,9 +31,26 @@ pub data Entry {
   hidden_behind: List<Hiding>,
   hides: List<Text>,
   history: List<FailedRun>,
+  phrasings: List<Phrasing> = [],  // the first run of each phrase in the history
 }
 
-pub Entry is Json { writes_null = true }
+pub Entry is Json {
+  writes_null = true
+  skip phrasings
+}
+
+// The entry's later messages, less those that differ only in noise from an earlier one. This reads
+// them again, so it's left until they're wanted, and the JSON and briefings don't pay for it.
+pub fn Report.other_wordings(self, entry: Entry) -> List<Text> {
+  var seen = Set<List<Text>>(), messages = List<Text>()
+  for phrasing in entry.phrasings {
+    run = entry.history[phrasing.at]
+    wording = PlainMessage.of(run.message, @ignored).wording_in_job(run.job, phrasing.keeps_name)
+    if seen.add(wording.words) and phrasing.at > 0 { messages.push(run.message) }
+  }
+
+  messages
+}
 
 pub fn Entry.last_run(self) -> read FailedRun { @history[@history.size - 1] }
 
@@ -148,7 +168,12 @@ pub fn Report.of(jobs: [Job], settings: Settings) -> Report {
     no_hiding_is_missed(hider, hidden, covers[hidden], entries, found, jobs, settings.stages)
   }
 
-  Report { jobs: jobs.size, runs: jobs.sum(job => job.runs.size), faults: entries }
+  Report {
+    jobs: jobs.size,
+    runs: jobs.sum(job => job.runs.size),
+    faults: entries,
+    ignored: settings.ignored,
+  }
 }
 
 // The other faults that an entry refers to, by their positions.
@@ -231,6 +256,7 @@ fn describe(
     hidden_behind: hidings(fault, covers, jobs),
     hides: links.hides.map(fault_id),
     history: history_of(fault, jobs),
+    phrasings: fault.phrasings,
   }
 
   prove every i in 0..entry.history.size {

@@ -144,6 +144,18 @@ fn model_hidings(histories: [List<Cell>], hidden: Int, covers: [ModelCover]) -> 
   listed.sorted_by(hiding => hiding.nights[0])
 }
 
+// No message in a sketch has a job's name in it, so a name counts if another job gave that error.
+fn model_phrasings(lines: [Text], history: [Cell]) -> List<Phrasing> {
+  var phrasings = List<Phrasing>()
+  for at, cell in history {
+    if history[..at].any(other => other.symbol == cell.symbol) { continue }
+    keeps_name = cells_of(lines).any(other => other.symbol == cell.symbol and other.job != cell.job)
+    phrasings.push(Phrasing { at, keeps_name })
+  }
+
+  phrasings
+}
+
 fn model_entry(
   lines: [Text],
   histories: [List<Cell>],
@@ -192,6 +204,7 @@ fn model_entry(
       job: "job{cell.job}",
       message: message_of(cell.symbol),
     }),
+    phrasings: model_phrasings(lines, history),
   }
 }
 

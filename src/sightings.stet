@@ -6,6 +6,7 @@ import ./nights { Night }
 // A failed run.
 pub data Sighting {
   job: Size,  // a position in the list of jobs
+  run: Size,  // a position in that job's runs
   night: Night,
   stage: Stage,
   message: Text,
@@ -115,7 +116,7 @@ fn find_in_job(position: Size, job: Job) -> List<Sighting> {
   }
 
   var found = List<Sighting>(), clear_by_stage = Map<Stage, List<Night>>()
-  for run in job.runs {
+  for at, run in job.runs {
     invariant every cached, nights in clear_by_stage { nights == job.clear_nights(cached) }
 
     :failed(stage, message) = run.outcome else continue
@@ -123,6 +124,7 @@ fn find_in_job(position: Size, job: Job) -> List<Sighting> {
     next = clear.partition_point(night => night < run.night)
     found.push(Sighting {
       job: position,
+      run: at,
       night: run.night,
       stage,
       message,

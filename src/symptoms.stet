@@ -1,6 +1,5 @@
 // Groups failed runs by symptom: the same stage, and a similar message.
-import ./jobs { Job, Stage }
-import ./patterns { Patterns }
+import ./jobs { Stage }
 import ./phrases { Phrases }
 import ./sightings { Sighting, Slot, are_in_order, is_history, mentions }
 import ./wording { PlainMessage, Wording, are_ascending }
@@ -10,19 +9,18 @@ pub type Similarity = Int where 1 <= it <= 100
 
 // Returns the sightings of each symptom, in the order that they were given.
 pub fn group(
-  sightings: [Sighting],
-  jobs: [Job],
+  take sightings: List<Sighting>,
+  phrases: Phrases,
   similarity: Similarity,
-  ignored: Patterns,
 ) -> List<List<Sighting>> {
   proved require are_in_order(sightings)
   claim every each in result { is_history(each) }
   claim every each in result {
-    every sighting in each { sightings.has(sighting) }
+    every sighting in each { (old sightings).has(sighting) }
   }
 
   claim every slot: Slot {
-    result.sum(each => mentions(each, slot)) == mentions(sightings, slot)
+    result.sum(each => mentions(each, slot)) == mentions(old sightings, slot)
   }
 
   // Errors in one stage that have the same words are never two symptoms, whichever jobs they hit.
@@ -31,8 +29,8 @@ pub fn group(
       every a in each {
         every b in other {
           if a.stage == b.stage
-              and PlainMessage.of(a.message, ignored).wording().words
-                == PlainMessage.of(b.message, ignored).wording().words {
+              and PlainMessage.of(a.message, phrases.ignored).wording().words
+                == PlainMessage.of(b.message, phrases.ignored).wording().words {
             i == j
           }
         }
@@ -40,53 +38,32 @@ pub fn group(
     }
   }
 
-  var phrases = Phrases<Stage>(), numbers = List<Size>()
-  for at, sighting in sightings {
-    invariant numbers.size == at and every i in 0..at {
-      PlainMessage.of(sightings[i].message, ignored).wording() returns _
-        and phrases.number_of(
-          sightings[i].stage,
-          PlainMessage.of(sightings[i].message, ignored).wording().words,
-        ) == numbers[i]
-    }
-
-    numbers.push(phrases.add(sighting.stage, sighting.message, jobs[sighting.job].name, ignored))
-  }
-
   var catalog = Catalog { similarity }, groups = List<List<Sighting>>()
   var by_phrase = Map<(Stage, Size), Size>()
-  for at, sighting in sightings {
+  for at, sighting in take sightings {
     invariant groups.size == catalog.symptoms.size
     invariant every i in 0..groups.size {
       every member in groups[i] { member.stage == catalog.symptoms[i].stage }
     }
 
     invariant every each in groups {
-      every member in each { sightings[..at].has(member) }
+      every member in each { (old sightings)[..at].has(member) }
     }
 
     invariant every slot: Slot {
-      groups.sum(each => mentions(each, slot)) == mentions(sightings[..at], slot)
+      groups.sum(each => mentions(each, slot)) == mentions((old sightings)[..at], slot)
     }
 
     invariant every key, known in by_phrase { is_in_stage(catalog.symptoms, known, key.0) }
     invariant every i in 0..groups.size {
       every member in groups[i] {
-        PlainMessage.of(member.message, ignored).wording() returns _
-          and phrases.number_of(
-            member.stage,
-            PlainMessage.of(member.message, ignored).wording().words,
-          ) is some(phrase)
-          and by_phrase.get((member.stage, phrase)) == i
+        by_phrase.get((member.stage, phrases.number_of(member))) == i
       }
     }
 
     // "No route to db" may lose a word in the job db, so a phrase is classified only once.
-    symptom = by_phrase.get_or_insert_by((sighting.stage, numbers[at]), () => {
-      catalog.classify(
-        sighting.stage,
-        phrases.wording(numbers[at], sighting.message, jobs[sighting.job].name, ignored),
-      )
+    symptom = by_phrase.get_or_insert_by((sighting.stage, phrases.number_of(sighting)), () => {
+      catalog.classify(sighting.stage, phrases.wording_of(sighting))
     })
 
     if symptom == groups.size { groups.push([]) }

@@ -1,6 +1,6 @@
 import random
-import ./jobs { Run }
-import ./patterns { no_patterns }
+import ./jobs { Job, Run }
+import ./patterns { Patterns, no_patterns }
 
 data JobError { job: Text, stage: Stage = 0, message: Text }
 
@@ -17,7 +17,7 @@ fn grouped_in_jobs(
   }
 
   jobs = by_name.values()
-  group(sightings.find_all(jobs), jobs, similarity, ignored)
+  group(sightings.find_all(jobs), Phrases.of(jobs, ignored), similarity)
     .map(each => each.map(sighting => Int(sighting.night)))
 }
 

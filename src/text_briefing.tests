@@ -1,6 +1,5 @@
 import ./jobs { Job, Run }
 import ./nights { date }
-import ./patterns { no_patterns }
 import ./report { Report }
 import ./sketches { Sketch, farm, settings_with }
 
@@ -59,7 +58,7 @@ test "each entry has the report's own heading, seen and first night lines" (
 ) {
   (jobs, settings) = (farm(sketch.lines()), settings_with("fetch,build,test"))
   findings = Report.of(jobs, settings)
-  paragraphs = text_report.render(findings, no_patterns).split_text("\n\n").list()
+  paragraphs = text_report.render(findings).split_text("\n\n").list()
   briefed = BriefedReport.of(jobs, settings, date(since % 8))
 
   var expected = List<Str>()

@@ -2,26 +2,17 @@
 import printf
 import time { Date }
 import ./lifetimes { Status }
-import ./patterns { Patterns }
-import ./phrases { Phrases }
-import ./report { Entry, FailedRun, Hiding, Report, Window }
+import ./report { Entry, Hiding, Report, Window }
 import ./terminal_codes { without_terminal_codes }
 
 const max_listed = 3
 const max_message_bytes = 200
 
-pub fn render(findings: Report, ignored: Patterns) -> Text {
-  // A run of any fault can decide whether a job's name counts as a word in another.
-  var phrases = Phrases<Text>()
-  numbers = findings.faults.map(entry => {
-    entry.history.map(run => phrases.add(entry.stage, run.message, run.job, ignored))
-  })
-
+pub fn render(findings: Report) -> Text {
   var text = "{summary(findings)}\n"
-  for at, entry in findings.faults {
-    messages = one_of_each_wording(entry.history, numbers[at], phrases, ignored)
+  for entry in findings.faults {
     text.add("\n")
-    for line in entry_lines(entry, messages[1..]) {
+    for line in entry_lines(entry, findings.other_wordings(entry).map(one_line)) {
       text.add("{printf.replace_control_chars(line)}\n")
     }
   }
@@ -78,25 +69,6 @@ fn hiding_line(hiding: Hiding) -> Text {
   label = if hiding.is_certain { "hidden" } else { "maybe hidden" }
   hider = if hiding.is_same_stage { "{hiding.fault} (same stage)" } else { hiding.fault }
   field(label, "behind {hider} on {night_ranges(hiding.nights)}, in {short_list(hiding.jobs)}")
-}
-
-// Shows what was grouped as similar, leaving out messages that differ only in noise. `numbers` has
-// each run's phrase.
-fn one_of_each_wording(
-  history: [FailedRun],
-  numbers: [Size],
-  phrases: Phrases<Text>,
-  ignored: Patterns,
-) -> List<Text> {
-  var seen = Set<Size>(), wordings = Set<List<Text>>(), shown = List<Text>()
-  for at, run in history {
-    if not seen.add(numbers[at]) { continue }
-    if wordings.add(phrases.wording(numbers[at], run.message, run.job, ignored).words) {
-      shown.push(one_line(run.message))
-    }
-  }
-
-  shown
 }
 
 pub fn one_line(message: Str) -> Text {

@@ -1,10 +1,7 @@
 import ./jobs { Job, Run }
-import ./patterns { no_patterns }
 import ./sketches { Sketch, farm, settings_with }
 
-fn rendered(jobs: [Job]) -> Text {
-  render(Report.of(jobs, settings_with("fetch,build,test")), no_patterns)
-}
+fn rendered(jobs: [Job]) -> Text { render(Report.of(jobs, settings_with("fetch,build,test"))) }
 
 // The report on a job that fails with each message in turn.
 fn rendered_errors(messages: [Text]) -> Text {
@@ -130,7 +127,7 @@ fn check_hidings(shown: [Text], hidings: [Hiding]) {
 
 test "the text reads back as the report that it was made from" (sketch: Sketch) {
   findings = Report.of(farm(sketch.lines()), settings_with("fetch,build,test"))
-  text = render(findings, no_patterns)
+  text = render(findings)
   paragraphs = text.split_text("\n\n").list()
   expect paragraphs.size == 1 + findings.faults.size
   for at, entry in findings.faults { check_paragraph(paragraphs[1 + at], entry) }

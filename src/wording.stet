@@ -1,6 +1,6 @@
 // Reduces an error message to the words that stay the same from one run to the next.
 import unicode
-import ./job_names { without_name }
+import ./job_names { has_name, without_name }
 import ./letters { is_word_char, split_at_breaks }
 import ./numbers { is_joiner, lasting_words }
 import ./patterns { Patterns }
@@ -33,11 +33,15 @@ pub fn PlainMessage.of(message: Str, ignored: Patterns) -> PlainMessage {
   }
 }
 
-pub fn PlainMessage.without_job_name(self, job_name: Str) -> PlainMessage {
-  PlainMessage { text: without_name(@text, job_name) }
+pub fn PlainMessage.wording_in_job(self, job_name: Str, keeps_name: Bool) -> Wording {
+  if keeps_name {
+    @wording()
+  } else {
+    PlainMessage { text: without_name(@text, job_name) }.wording()
+  }
 }
 
-pub fn PlainMessage.names_job(self, job_name: Str) -> Bool { @without_job_name(job_name) != self }
+pub fn PlainMessage.names_job(self, job_name: Str) -> Bool { has_name(@text, job_name) }
 
 pub fn PlainMessage.wording(self) -> Wording {
   compounds = split_at_breaks(@text)

@@ -3,7 +3,7 @@
 import ./patterns { no_patterns }
 
 fn wording_in_job(message: Str, job_name: Str, ignored: Patterns = no_patterns) -> Wording {
-  PlainMessage.of(message, ignored).without_job_name(job_name).wording()
+  PlainMessage.of(message, ignored).wording_in_job(job_name, keeps_name: false)
 }
 
 // These two drop the name of the job, which is api-arm.
