@@ -74,7 +74,13 @@ fn main() -> u8 {
     }
   }
 
-  output = render(results, settings, options.since, as_json: options.json)
+  output = match take examine(results, settings, options.since) {
+    :plain(findings) if options.json => "{json.encode(findings)}\n"
+    :plain(findings) => text_report.render(findings)
+    :briefed(briefed) if options.json => "{json.encode(briefed)}\n"
+    :briefed(briefed) => text_briefing.render(briefed)
+  }
+
   io.with_stdout(print => print(output)) catch e {
     return io.report(exit_output_lost, "faults: the output is incomplete: {e}")
   }
@@ -82,13 +88,11 @@ fn main() -> u8 {
   0
 }
 
-// The runs are freed once they've been examined, which leaves room for the output.
-fn render(take results: Results, settings: Settings, since: Date?, as_json: Bool) -> Text {
-  if since is some(night) {
-    briefed = BriefedReport.of(results.into_jobs(), settings, night)
-    return if as_json { "{json.encode(briefed)}\n" } else { text_briefing.render(briefed) }
-  }
+type Answer = plain(Report) | briefed(BriefedReport)
 
-  findings = Report.of(results.into_jobs(), settings)
-  if as_json { "{json.encode(findings)}\n" } else { text_report.render(findings) }
+// The runs are freed when this returns, which leaves room for the output.
+fn examine(take results: Results, settings: Settings, since: Date?) -> Answer {
+  jobs = results.into_jobs()
+  night = since else return :plain(Report.of(jobs, settings))
+  :briefed(BriefedReport.of(jobs, settings, night))
 }
