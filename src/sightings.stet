@@ -52,6 +52,17 @@ pub spec fn Sighting.is_true(self, jobs: [Job]) -> Bool {
   @job < jobs.size and @is_true_of(jobs[@job])
 }
 
+pub spec fn Sighting.is_of_its_run(self, jobs: [Job]) -> Bool {
+  @job < jobs.size and @is_of_its_run_in(jobs[@job])
+}
+
+spec fn Sighting.is_of_its_run_in(self, job: Job) -> Bool {
+  @run < job.runs.size
+    and job.runs[@run].outcome is :failed(stage, message)
+    and stage == @stage
+    and message == @message
+}
+
 // One job on one night, which has at most one run.
 pub spec data Slot { job: Int, night: Int }
 
@@ -99,6 +110,7 @@ pub proof fn true_spells_are_apart(found: [Sighting], jobs: [Job]) {
 // Returns a sighting for each failed run, in order of night and then of job.
 pub fn find_all(jobs: [Job]) -> List<Sighting> {
   claim every sighting in result { sighting.is_true(jobs) }
+  claim every sighting in result { sighting.is_of_its_run(jobs) }
   claim are_in_order(result)
   claim every slot: Slot { mentions(result, slot) == failed_runs(jobs, slot) }
 
@@ -111,6 +123,7 @@ pub fn find_all(jobs: [Job]) -> List<Sighting> {
 
 fn find_in_job(position: Size, job: Job) -> List<Sighting> {
   claim every sighting in result { sighting.job == position and sighting.is_true_of(job) }
+  claim every sighting in result { sighting.is_of_its_run_in(job) }
   claim every slot: Slot {
     mentions(result, slot) == if slot.job == position and job.failed_on(slot.night) { 1 } else { 0 }
   }

@@ -13,7 +13,7 @@ pub fn group(
   phrases: Phrases,
   similarity: Similarity,
 ) -> List<List<Sighting>> {
-  proved require are_in_order(sightings)
+  proved require are_in_order(sightings), every sighting in sightings { phrases.knows(sighting) }
   claim every each in result { is_history(each) }
   claim every each in result {
     every sighting in each { (old sightings).has(sighting) }
