@@ -51,13 +51,9 @@ pub fn Phrases.of(jobs: [Job], ignored: Patterns) -> Phrases {
   var phrases = Phrases { jobs, ignored }
   for position, job in jobs {
     invariant identical(phrases.ignored, ignored) and phrases.by_run.size == position
-    invariant every done in 0..position {
-      phrases.are_numbers_of(phrases.by_run[done], jobs[done].runs)
-    }
 
     var numbers: List<Size?> = List.filled(job.runs.size, none)
     for at, run in job.runs {
-      invariant identical(phrases.ignored, ignored) and phrases.by_run.size == position
       invariant every done in 0..position {
         phrases.are_numbers_of(phrases.by_run[done], jobs[done].runs)
       }
