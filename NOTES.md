@@ -37,11 +37,10 @@ None.
   mistyped year counts as a cure, and a run with one moves the 30 nights of a flaky error.
 - If `--ignore` is given several times, all of its patterns count.
 - The value of `--ignore` or `--retired` may begin with a dash.
-- A job with a comma in its name can't be retired.
 
 ### Words
-- Terminal codes, and /tmp/ with the name after it, are dropped before the patterns of `--ignore` are
-  tried. The job's own name and the other noise are dropped afterwards.
+- Terminal codes, and /tmp/ with the name after it, are dropped before the patterns of `--ignore`
+  are tried. The job's own name and the other noise are dropped afterwards.
 - A job names itself wherever its name could be dropped, even if that name is a number. It doesn't
   inside a longer word, a terminal code, a temporary name or an ignored name.
 - A hash is four or more hex digits. It takes seven inside a name such as build_a3f9c2e, or if it's
